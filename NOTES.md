@@ -1,0 +1,15 @@
+# Notes
+
+## Open questions
+- **Does every node fire every cue?** The spec has one numbering and two kinds of node. Here a cue is for lighting, sound or both. Every node follows the whole numbering, and logs another department's cue as passed. A node that never gets a cue can't tell whose it was, so it logs a skip.
+- **May a cue be skipped just before its deadline?** A node whose clock may be wrong has to risk either that or playing late. Here it skips, by at most its margin plus its clock's error.
+- **Should a missing cue give way to a later one that will expire sooner?** Here it doesn't. The spec asks for number order and only skips expired cues, so the later cue waits, and may expire too.
+
+## Rules that must always hold
+1. **Never twice.** No node fires a cue twice, even across a restart.
+2. **In order.** A node fires and logs cues in number order.
+3. **Never late.** No cue plays at or after its deadline, as long as the clocks are within the margin.
+4. **The log is true.** A cue that's logged as fired went off, and one that's logged as skipped or passed didn't. Only a crash leaves one in doubt, and no entry ever changes.
+5. **No needless skip.** A node only skips a cue that may have expired.
+6. **The show goes on.** No node waits for a cue past its deadline.
+7. **Nothing goes unnoticed.** Once messages get through, every node's log accounts for every cue, including the last.
