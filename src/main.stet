@@ -1,0 +1,2 @@
+// The command comes once there's a cluster for it to drive.
+fn main() {}

@@ -1,0 +1,60 @@
+// The rules of the stage manager's node, which numbers the cues and repeats them on request.
+import ./protocol { Bulletin, Cue, Expiry, Request, Target, Update }
+
+// All of this is saved. The manager keeps nothing about the other nodes, so it has nothing to
+// rebuild after a crash.
+pub type Manager { pub readonly latest: Size = 0, pub readonly live: List<Cue> = [] }
+  claim every cue in @live { cue.number <= @latest }
+
+pub fn Manager.new() -> Manager { Manager {} }
+
+// Gives a cue the next number, and returns its broadcast. The manager has to be saved before that
+// is sent, or a crash could give the same number to another cue.
+pub fn Manager.call(edit self, target: Target, instruction: Str, deadline: Moment) -> Update {
+  claim @latest == old @latest + 1
+  claim result.cues == [Cue { number: @latest, target, instruction, deadline }]
+  claim @live == old @live + result.cues
+  claim result.bulletin == @bulletin()
+
+  @latest += 1
+  cue = Cue { number: @latest, target, instruction, deadline }
+  @live.push(cue)
+  Update { bulletin: @bulletin(), cues: [cue] }
+}
+
+// Keeps bulletins short, however long the show is.
+pub fn Manager.forget_expired(edit self, now: Moment) {
+  // A cue can be repaired for as long as it's of use.
+  claim @live == (old @live).filter(cue => now < cue.deadline)
+  claim @latest == old @latest
+
+  @live.retain(cue => now < cue.deadline)
+}
+
+// Heartbeats are how a node notices a lost final cue, which leaves no gap in the numbering.
+pub fn Manager.heartbeat(self) -> Update { Update { bulletin: @bulletin() } }
+
+// A cue that has been forgotten is left out, and the bulletin tells the node that it has expired.
+pub fn Manager.repair(self, request: Request) -> Update {
+  claim every cue in @live {
+    if request.missing.has(cue.number) { result.cues.has(cue) }
+  }
+
+  claim every cue in result.cues { @live.has(cue) and request.missing.has(cue.number) }
+
+  missing = Set.of(request.missing)
+  Update { bulletin: @bulletin(), cues: @live.filter(cue => missing.has(cue.number)) }
+}
+
+pub fn Manager.bulletin(self) -> Bulletin {
+  // A node gives up on a cue that isn't listed, so every live one has to be.
+  claim result.latest == @latest and result.live.size == @live.size
+  claim every i, cue in @live {
+    result.live[i].number == cue.number and result.live[i].deadline == cue.deadline
+  }
+
+  Bulletin {
+    latest: @latest,
+    live: @live.map(cue => Expiry { number: cue.number, deadline: cue.deadline }),
+  }
+}

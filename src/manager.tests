@@ -1,0 +1,37 @@
+import ./helpers { at }
+
+// The second cue expires first.
+fn after_three_cues() -> Manager {
+  var manager = Manager()
+  _ = manager.call(:lighting, "dim", at(5s))
+  _ = manager.call(:sound, "thunder", at(2s))
+  _ = manager.call(:both, "storm", at(9s))
+  manager
+}
+
+test "a broadcast has the next number, and the deadlines of the cues before it" {
+  var manager = after_three_cues()
+  update = manager.call(:sound, "rain", at(7s))
+  expect update.cues == [Cue { number: 4, target: :sound, instruction: "rain", deadline: at(7s) }]
+  expect update.bulletin.latest == 4
+  expect update.bulletin.deadline_of(2) == at(2s)
+  expect update.bulletin.deadline_of(5) is none
+}
+
+test "a cue is repaired up to its deadline, and not at it" {
+  var manager = after_three_cues()
+  request = Request { missing: [2, 3, 8] }
+  manager.forget_expired(at(2s - 1us))
+  expect manager.repair(request).cues.map(cue => cue.number) == [2, 3]
+
+  manager.forget_expired(at(2s))
+  expect manager.repair(request).cues.map(cue => cue.number) == [3]
+  expect manager.repair(request).bulletin.deadline_of(2) is none
+}
+
+test "the numbering goes on after every cue has expired" {
+  var manager = after_three_cues()
+  manager.forget_expired(at(1m))
+  expect manager.heartbeat() == Update { bulletin: Bulletin { latest: 3 } }
+  expect manager.call(:both, "bows", at(2m)).cues[0].number == 4
+}

@@ -1,0 +1,42 @@
+// Cues, and the messages that carry them. Every deadline is a time on the stage manager's clock.
+
+pub type CueNumber = Int where it >= 1
+pub type Department = lighting | sound
+pub type Target = lighting | sound | both
+
+pub table is_for(target: Target, department: Department) -> Bool {
+  :both     | _         => true
+  :lighting | :lighting => true
+  :sound    | :sound    => true
+  _         | _         => false
+}
+
+// A cue has expired once the time reaches its deadline.
+pub data Cue { number: CueNumber, target: Target, instruction: Text, deadline: Moment }
+
+pub data Expiry { number: CueNumber, deadline: Moment }
+
+// What the manager had called when it sent a message. It tells a node which cues it has missed,
+// and how long each is worth waiting for, even if the manager is never heard from again.
+pub data Bulletin {
+  latest: Size = 0,         // Cues 1 to `latest` have been called.
+  live: List<Expiry> = [],  // Those that aren't listed here have expired.
+}
+
+// Returns none for a cue that had expired, or hadn't been called.
+pub fn Bulletin.deadline_of(self, number: Int) -> Moment? {
+  claim (result is none) == every expiry in @live { expiry.number != number }
+  claim if result is some(deadline) {
+    any expiry in @live { expiry.number == number and expiry.deadline == deadline }
+  }
+
+  @live.first_where(expiry => expiry.number == number)?.deadline
+}
+
+// All that the manager ever sends. A broadcast has one new cue, a repair has the cues that a node
+// asked for, and a heartbeat has none.
+pub data Update { bulletin: Bulletin, cues: List<Cue> = [] }
+  where every cue in cues { cue.number <= bulletin.latest }
+
+// All that a node ever sends.
+pub data Request { missing: List<CueNumber> }
