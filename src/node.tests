@@ -1,6 +1,6 @@
 import ./helpers { at, cue, update }
 
-const lighting = Config { department: :lighting, margin: 10ms }
+const lighting = Config { department: :lighting, margin: 10ms, retry: 100ms }
 
 fn node_with(updates: [Update]) -> Node {
   var node = Node.start(lighting, Journal())
@@ -14,7 +14,7 @@ fn Node.run(edit self, elapsed: Duration) -> List<Action> {
   loop {
     action = @step(at(elapsed))
     actions.push(action)
-    if action is :listen { return actions }
+    if action is :listen | :wait(_) { return actions }
   }
 }
 
@@ -61,4 +61,48 @@ test "after a crash, an intent with no outcome becomes a doubt, and the node mov
   node.receive(update([cue(1, 1s), cue(2, 1s)], carrying: [1, 2]))
   expect node.step(at(0s)) == :save(:outcome(:in_doubt))
   expect node.run(0s) == firing(cue(2, 1s)) + [:listen]
+}
+
+fn asking(missing: [CueNumber]) -> Action { :ask(Request { missing }) }
+
+test "a gap holds up later cues, and is asked for until it's repaired" {
+  cues = [cue(1, 5s), cue(2, 5s), cue(3, 5s)]
+  var node = node_with([update(cues, carrying: [2])])
+  expect node.run(0s) == [asking([1, 3]), :wait(100ms)]
+  expect node.run(60ms) == [:wait(40ms)]
+  expect node.run(100ms) == [asking([1, 3]), :wait(100ms)]
+
+  node.receive(update(cues, carrying: [1, 3]))
+  expect node.run(120ms) == cues.flat_map(firing) + [:listen]
+}
+
+test "a heartbeat reveals a lost final cue" {
+  cues = [cue(1, 5s), cue(2, 5s)]
+  var node = node_with([update(cues[..1], carrying: [1])])
+  expect node.run(0s) == firing(cues[0]) + [:listen]
+
+  node.receive(update(cues))
+  expect node.run(1s) == [asking([2]), :wait(100ms)]
+}
+
+test "with the manager silent, a missing cue is skipped on time, and the next one fires" {
+  cues = [cue(1, 1h), cue(2, 1s), cue(3, 2s)]
+  var node = node_with([update(cues, carrying: [1, 3])])
+  expect node.run(950ms) == firing(cues[0]) + [asking([2]), :wait(40ms)]
+  expect node.run(990ms) == [:save(:outcome(:skipped_missing))] + firing(cues[2]) + [:listen]
+}
+
+test "a cue can expire while it waits behind a gap" {
+  cues = [cue(1, 5s), cue(2, 1s)]
+  var node = node_with([update(cues, carrying: [2])])
+  expect node.run(2s) == [asking([1]), :wait(100ms)]
+
+  node.receive(update(cues, carrying: [1]))
+  expect node.run(2s) == firing(cues[0]) + [:save(:outcome(:skipped_late)), :listen]
+}
+
+test "cues that the manager has forgotten are skipped, and a stale heartbeat changes nothing" {
+  var node = node_with([update([cue(3, 5s)], carrying: [3]), update([cue(1, 1s)])])
+  skip: Action = :save(:outcome(:skipped_missing))
+  expect node.run(2s) == [skip, skip] + firing(cue(3, 5s)) + [:listen]
 }
