@@ -1,0 +1,115 @@
+// A simulated lighting or sound desk: a node, its disk and the equipment that it drives. The
+// claims on Desk hold after any sequence of messages, clock readings, crashes and restarts.
+import ./journal { Journal, Outcome, Record }
+import ./node { Action, Config, Node }
+import ./protocol { Update }
+
+pub type Desk {
+  pub readonly config: Config,
+  pub readonly journal: Journal = Journal(),
+  pub readonly played: List<Int> = [],  // The cues that really went off. The node can't see this.
+  pub readonly crashes: Size = 0,
+  memory: Node?,            // This is none while the desk is down.
+  writing: Record? = none,  // The record that's on its way to the disk.
+}
+  // **Never twice,** and **in order.**
+  claim every later in 0..@played.size {
+    every earlier in 0..later { @played[earlier] < @played[later] }
+  }
+
+  // **The log is true.** Only the cue that's being fired can have gone off with no entry yet, and
+  // each doubt takes a crash.
+  claim every i, outcome in @journal.outcomes { is_true(outcome, @played.has(i + 1)) }
+  claim every number in @played { number <= @journal.next_number() }
+  claim if @played.has(@journal.next_number()) { @journal.has_intent }
+  claim doubts(@journal, @memory, @writing) <= @crashes
+  claim every method { @journal.outcomes.size >= old @journal.outcomes.size }
+  claim every method {
+    every i, outcome in old @journal.outcomes { @journal.outcomes[i] == outcome }
+  }
+
+  // This is why those hold.
+  claim if @memory is none { @writing is none }
+  claim if @memory is some(running) {
+    running.config == @config
+      and is_in_step(running, @writing, @journal, @played.has(@journal.next_number()))
+  }
+
+spec fn is_true(outcome: Outcome, went_off: Bool) -> Bool {
+  match outcome {
+    :fired => went_off
+    :passed | :skipped_late | :skipped_missing => not went_off
+    :in_doubt => true
+  }
+}
+
+// Counts the doubts in the journal, and one that's bound to be added.
+spec fn doubts(saved: Journal, memory: Node?, writing: Record?) -> Int {
+  is_unsure = if memory is some(running) { running.phase is :unsure } else { saved.has_intent }
+  coming = if is_unsure or writing is some(:outcome(:in_doubt)) { 1 } else { 0 }
+  saved.outcomes.count(outcome => outcome is :in_doubt) + coming
+}
+
+// What the node believes about its next cue matches the disk and the stage.
+spec fn is_in_step(running: Node, writing: Record?, saved: Journal, went_off: Bool) -> Bool {
+  match writing {
+    some(:intent) =>
+      running.next == saved.next_number() and running.phase is :armed(_) and not went_off
+    some(:outcome(outcome)) => running.next == saved.next_number() + 1
+      and running.phase is :ready
+      and is_true(outcome, went_off)
+    none => running.next == saved.next_number() and match running.phase {
+      :ready => not saved.has_intent
+      :armed(_) => saved.has_intent and not went_off
+      :fired => went_off
+      :unsure => true
+    }
+  }
+}
+
+pub fn Desk.new(config: Config) -> Desk { Desk { config, memory: Node.start(config, Journal()) } }
+
+pub fn Desk.is_up(self) -> Bool { @memory is not none }
+
+// A desk that's down hears nothing.
+pub fn Desk.receive(edit self, update: Update) {
+  if edit @memory is some(running) { running.receive(update) }
+}
+
+// Has the node take its next action, unless it's down or waiting for its disk. `now` is the time
+// on the desk's own clock.
+pub fn Desk.step(edit self, now: Moment) -> Action? {
+  claim (result is none) == (old @memory is none or old @writing is not none)
+  claim @played == if result is some(:fire(cue)) { old @played + [cue.number] } else { old @played }
+
+  if @writing is not none { return none }
+  edit running = @memory else return none
+  action = running.step(now)
+  match action {
+    :save(record) => @writing = record
+    :fire(cue) => @played.push(cue.number)
+    :ask(_) | :wait(_) | :listen => {}
+  }
+
+  action
+}
+
+// Lets the disk finish its write, if it has one, and returns the record.
+pub fn Desk.finish_write(edit self) -> Record? {
+  record = try @writing.take()
+  @journal.append(record)
+  record
+}
+
+// An unfinished write is lost whole. For one that lands just in time, finish it first.
+pub fn Desk.crash(edit self) {
+  @memory = none
+  @writing = none
+  @crashes += 1
+}
+
+pub fn Desk.restart(edit self) {
+  require not @is_up()
+
+  @memory = Node.start(@config, @journal)
+}
