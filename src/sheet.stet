@@ -1,0 +1,80 @@
+// The cue sheet, which says what the stage manager will call, and when.
+import random
+import time
+import ./protocol { Target }
+
+// Arithmetic on times stops being exact after thousands of years, so input stays well short of it.
+pub const year = 365 * 24h
+
+pub type Span = Duration where 0s <= it <= year, "has to be from 0s to a year"
+
+pub data Call { at: Moment, deadline: Moment, target: Target, instruction: Text }
+
+pub fn curtain_up() -> Moment { Moment.epoch() }
+
+pub table Problem | message: Str {
+  too_short       | "expected a time, a lifetime, a department and an instruction"
+  bad_time        | "a time or a lifetime looks like 1m30s or 250ms, and is from 0s to a year"
+  bad_target      | "the department has to be lighting, sound or both"
+  out_of_order    | "this cue is earlier than the one before it"
+}
+
+pub data BadLine { line_number: Int, problem: Problem }
+
+// Reads lines such as "1m30s 2s sound Thunder". Blank lines and those that start with # are
+// ignored.
+pub fn parse(text: Str) -> List<Call> {
+  var calls = List<Call>()
+  for index, line in text.trim_prefix("\u{feff}").lines() {
+    if line.is_blank() or line.trim_start().starts_with("#") { continue }
+    line_number = index + 1
+    call = parse_call(line) catch problem { fail BadLine { line_number, problem } }
+    if calls.last() is some(previous) and call.at < previous.at {
+      fail BadLine { line_number, problem: :out_of_order }
+    }
+
+    calls.push(call)
+  }
+
+  calls
+}
+
+fn parse_call(line: Str) -> Call {
+  words = line.words().list()
+  [elapsed, lifetime, target, _, ..] = words else fail Problem.too_short
+  at = curtain_up() + parse_span(elapsed)
+  Call {
+    at,
+    deadline: at + parse_span(lifetime),
+    target: Target.from_name(target) else fail Problem.bad_target,
+    instruction: words[3..].join(" "),
+  }
+}
+
+fn parse_span(word: Str) -> Span {
+  duration = time.parse_duration(word) else fail Problem.bad_time
+  Span.of(duration) else fail Problem.bad_time
+}
+
+table Effect | target: Target | instruction: Str {
+  dim        | :lighting      | "Dim the lights"
+  spot       | :lighting      | "Spotlight downstage"
+  dawn       | :lighting      | "Fade up to dawn"
+  thunder    | :sound         | "Thunder"
+  bell       | :sound         | "Church bell"
+  storm      | :both          | "The storm breaks"
+  blackout   | :both          | "Blackout and silence"
+}
+
+// Makes up a show, with about one cue a second.
+pub fn improvise(cue_count: Size, take rng: random.Rng) -> List<Call> {
+  var calls = List<Call>(), at = curtain_up()
+  for _ in 0..cue_count {
+    at += rng.between(0, 20) * 100ms
+    effect = Effect.all[rng.below(Effect.all.size)]
+    deadline = at + rng.between(3, 30) * 100ms
+    calls.push(Call { at, deadline, target: effect.target, instruction: effect.instruction })
+  }
+
+  calls
+}

@@ -1,0 +1,35 @@
+import ./helpers { at }
+
+test "a sheet has a cue on each line, and two may share a time" {
+  expect parse("# Act 1\n\n1m30s  2s  sound  Distant thunder\r\n90s 0s both Flash") == [
+    Call { at: at(90s), deadline: at(92s), target: :sound, instruction: "Distant thunder" },
+    Call { at: at(90s), deadline: at(90s), target: :both, instruction: "Flash" },
+  ]
+  expect parse(each("", "\u{feff}# Only a comment")) == []
+}
+
+table Mistake        | line: Str            | problem: Problem {
+  no_instruction     | "5s 1s sound"        | :too_short
+  no_unit            | "5 1s sound Bell"    | :bad_time
+  negative           | "5s -1s sound Bell"  | :bad_time
+  far_future         | "366d 1s sound Bell" | :bad_time
+  no_such_department | "5s 1s props Bell"   | :bad_target
+  too_early          | "4s 1s sound Bell"   | :out_of_order
+}
+
+test "a mistake is reported with its line" {
+  mistake = each(Mistake.all)
+  _ = parse("5s 1s both Go\n\n{mistake.line}") catch e {
+    expect e == BadLine { line_number: 3, problem: mistake.problem }
+    return
+  }
+
+  panic("the sheet was accepted")
+}
+
+test "an improvised show is in order, and each cue has time to fire" (count: u8, seed: u64) {
+  calls = improvise(count, random.new(seed))
+  expect calls.size == count
+  expect calls.map(call => call.at).is_sorted()
+  expect calls.all(call => call.deadline - call.at >= 300ms)
+}
