@@ -67,7 +67,7 @@ table Effect | target: Target | instruction: Str {
 }
 
 // Makes up a show, with about one cue a second.
-pub fn improvise(cue_count: Size, take rng: random.Rng) -> List<Call> {
+pub fn improvise(cue_count: Size, edit rng: random.Rng) -> List<Call> {
   var calls = List<Call>(), at = curtain_up()
   for _ in 0..cue_count {
     at += rng.between(0, 20) * 100ms

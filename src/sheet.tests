@@ -28,7 +28,8 @@ test "a mistake is reported with its line" {
 }
 
 test "an improvised show is in order, and each cue has time to fire" (count: u8, seed: u64) {
-  calls = improvise(count, random.new(seed))
+  var rng = random.new(seed)
+  calls = improvise(count, edit rng)
   expect calls.size == count
   expect calls.map(call => call.at).is_sorted()
   expect calls.all(call => call.deadline - call.at >= 300ms)

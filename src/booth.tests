@@ -1,0 +1,28 @@
+import ./helpers { at }
+
+fn booth_saving_a_cue() -> Booth {
+  var booth = Booth()
+  booth.begin_call(Call { at: at(0s), deadline: at(1s), target: :both, instruction: "go" }, at(0s))
+  booth
+}
+
+test "a cue that was never saved is never mentioned" {
+  var booth = booth_saving_a_cue()
+  expect booth.update(none, at(0s))?.bulletin.latest == 0
+
+  booth.crash()
+  expect booth.update(none, at(0s)) is none
+
+  booth.restart()
+  expect booth.finish_write() is none
+  expect booth.update(none, at(0s))?.bulletin.latest == 0
+}
+
+test "a cue that was saved can be repaired after a restart, until it expires" {
+  var booth = booth_saving_a_cue()
+  broadcast = booth.finish_write()
+  booth.crash()
+  booth.restart()
+  expect booth.update(Request { missing: [1] }, at(999ms)) == broadcast
+  expect booth.update(Request { missing: [1] }, at(1s))?.cues.size == 0
+}
