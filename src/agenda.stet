@@ -1,0 +1,35 @@
+// Simulated time, and what's due to happen in it.
+
+pub type Agenda<T> { pub readonly now: Moment, entries: Heap<Entry<T>>, added: Size = 0 }
+
+// Entries that are due together come out in the order that they were added.
+type Entry<T> { due: Moment, serial: Size, item: T }
+
+fn is_sooner<T>(a: Entry<T>, b: Entry<T>) -> Bool { (a.due, a.serial) < (b.due, b.serial) }
+
+pub fn Agenda.new<T>(now: Moment) -> Agenda<T> { Agenda { now, entries: Heap() } }
+
+pub fn Agenda.add(edit self, delay: Duration, take item: T) {
+  require delay >= 0s
+
+  @entries.push(Entry { due: @now + delay, serial: @added, item }, is_sooner)
+  @added += 1
+}
+
+// Moves the time on to the next item, and returns that item.
+pub fn Agenda.advance(edit self) -> T? {
+  entry = try @entries.pop(is_sooner)
+  @now = entry.due
+  take entry.item
+}
+
+test "items come out by time, and ties in order" (delays: List<u8>) {
+  var agenda = Agenda<Int>(Moment.epoch())
+  for i, delay in delays { agenda.add(Int(delay) * 1ms, i) }
+  for i in List.filled_by(delays.size, i => i).sorted_by(i => delays[i]) {
+    expect agenda.advance() == i
+    expect agenda.now.ms() == delays[i]
+  }
+
+  expect agenda.advance() is none
+}

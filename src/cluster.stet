@@ -1,0 +1,154 @@
+// Runs a booth and its desks through a show, on a simulated network.
+import ./agenda { Agenda }
+import ./booth { Booth }
+import ./desk { Desk }
+import ./faults { Dice }
+import ./history { Event, Happening, Machine }
+import ./node { Config }
+import ./protocol { Request, Update }
+import ./sheet { Call, curtain_up }
+
+pub data Show { calls: List<Call>, nodes: List<Config>, heartbeat: Duration } where heartbeat > 0s
+
+pub data Performance { history: List<Event>, desks: List<Desk> }
+
+type Task =
+  | heartbeat
+  | update_arrives(to: Size, Update)
+  | request_arrives(from: Size, Request)
+  | resume(Machine, timer: Int)
+
+type Cluster {
+  show: read Show,
+  last_deadline: Moment,  // From then on nothing is lost, so that every log can be completed.
+  dice: Dice,
+  agenda: Agenda<Task>,
+  booth: Booth = Booth(),
+  desks: List<Desk>,
+  clock_offsets: List<Duration>,
+  timers: Map<Machine, Int> = Map(),  // Only a machine's latest timer goes off.
+  history: List<Event> = [],
+}
+
+pub fn perform(show: Show, take dice: Dice) -> Performance {
+  clock_offsets = show.nodes.map(_ => dice.clock_offset())
+  var cluster = Cluster {
+    show,
+    last_deadline: show.calls.map(call => call.deadline).max() else curtain_up(),
+    dice,
+    agenda: Agenda(curtain_up()),
+    desks: show.nodes.map(config => Desk(config)),
+    clock_offsets,
+  }
+
+  cluster.run_booth()
+  cluster.send_heartbeat()
+  while cluster.agenda.advance() is some(task) { cluster.handle(task) }
+  Performance { history: cluster.history, desks: cluster.desks }
+}
+
+fn Cluster.handle(edit self, task: Task) {
+  match task {
+    :heartbeat => @send_heartbeat()
+    :update_arrives(to, update) => {
+      @desks[to].receive(update)
+      @run_desk(to)
+    }
+    :request_arrives(from, request) => @repair(from, request)
+    :resume(machine, timer) => if @timers.get(machine) == timer { @resume(machine) }
+  }
+}
+
+fn Cluster.resume(edit self, machine: Machine) {
+  @finish_write(machine)
+  match machine {
+    :booth => @run_booth()
+    :desk(index) => @run_desk(index)
+  }
+}
+
+fn Cluster.finish_write(edit self, machine: Machine) {
+  match machine {
+    :booth => if @booth.finish_write() is some(update) {
+      for cue in update.cues { @note(machine, :called(cue)) }
+      @broadcast(update)
+    }
+    :desk(index) => if @desks[index].finish_write() is some(:outcome(outcome)) {
+      @note(machine, :logged(@desks[index].journal.outcomes.size, outcome))
+    }
+  }
+}
+
+// Calls the sheet's next cue, or waits for its time.
+fn Cluster.run_booth(edit self) {
+  call = @show.calls.get(@booth.saved.latest) else return
+  if @agenda.now < call.at { return @set_timer(:booth, call.at - @agenda.now) }
+  @booth.begin_call(call, @agenda.now)
+  @set_timer(:booth, @dice.write_time())
+}
+
+// Carries out a desk's actions until it has to wait.
+fn Cluster.run_desk(edit self, index: Size) {
+  machine: Machine = :desk(index)
+  while @desks[index].step(@agenda.now + @clock_offsets[index]) is some(action) {
+    match action {
+      :fire(cue) => @note(machine, :fired(cue))
+      :ask(request) => @send_request(index, request)
+      :save(_) => return @set_timer(machine, @dice.write_time())
+      :wait(pause) => return @set_timer(machine, pause)
+      :listen => return
+    }
+  }
+}
+
+// A real booth would send heartbeats for ever. These stop once they have nothing left to tell,
+// which is what ends the simulation.
+fn Cluster.send_heartbeat(edit self) {
+  if @booth.update(none, @agenda.now) is some(update) { @broadcast(update) }
+
+  cue_count = @show.calls.size
+  all_have_logged = @desks.all(each => each.journal.outcomes.size == cue_count)
+  all_will_hear = @is_calm() and @booth.saved.latest == cue_count
+  if not (all_have_logged or all_will_hear) { @agenda.add(@show.heartbeat, :heartbeat) }
+}
+
+fn Cluster.repair(edit self, index: Size, request: Request) {
+  update = @booth.update(request, @agenda.now) else return
+  if not update.cues.is_empty() { @note(:booth, :resent(update.cues.map(cue => cue.number))) }
+  @send_update(index, update)
+}
+
+fn Cluster.broadcast(edit self, update: Update) {
+  for index in 0..@desks.size { @send_update(index, update) }
+}
+
+fn Cluster.send_update(edit self, to: Size, update: Update) {
+  is_delivered = @transmit(:update_arrives(to, update))
+  if not is_delivered and not update.cues.is_empty() {
+    @note(:desk(to), :lost_cues(update.cues.map(cue => cue.number)))
+  }
+}
+
+fn Cluster.send_request(edit self, from: Size, request: Request) {
+  @note(:desk(from), :asked(request.missing))
+  if not @transmit(:request_arrives(from, request)) { @note(:desk(from), :lost_request) }
+}
+
+// This is the network. It returns false if it loses the message.
+fn Cluster.transmit(edit self, arrival: Task) -> Bool {
+  if not @is_calm() and @dice.loses_message() { return false }
+  for delay in @dice.deliveries() { @agenda.add(delay, arrival) }
+  true
+}
+
+fn Cluster.is_calm(self) -> Bool { @agenda.now >= @last_deadline }
+
+fn Cluster.set_timer(edit self, machine: Machine, delay: Duration) {
+  edit timer = @timers.get_or_insert(machine, 0)
+  timer += 1
+  @agenda.add(delay, :resume(machine, timer))
+}
+
+fn Cluster.note(edit self, machine: Machine, take what: Happening) {
+  @history.push(Event { at: @agenda.now, machine, what })
+}

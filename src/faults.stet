@@ -1,0 +1,36 @@
+// What goes wrong in the simulated theater, and the dice that decide when.
+import random
+import ./sheet { Span }
+
+pub type Percent = Int where 0 <= it <= 100
+
+// The defaults are a perfect world.
+pub data Faults {
+  loss: Percent = 0,
+  repeat: Percent = 0,
+  max_delay: Span = 0s,
+  max_write: Span = 0s,
+  max_clock_error: Span = 0s,
+}
+
+pub type Dice { faults: Faults, rng: random.Rng }
+
+pub fn Dice.new(faults: Faults, take rng: random.Rng) -> Dice { Dice { faults, rng } }
+
+pub fn Dice.loses_message(edit self) -> Bool { @chance(@faults.loss) }
+
+// Returns the delay of each copy of a message. Delays are independent, so messages get reordered.
+pub fn Dice.deliveries(edit self) -> List<Duration> {
+  copies = if @chance(@faults.repeat) { 2 } else { 1 }
+  List.filled_by(copies, _ => @up_to(@faults.max_delay))
+}
+
+pub fn Dice.write_time(edit self) -> Duration { @up_to(@faults.max_write) }
+
+pub fn Dice.clock_offset(edit self) -> Duration {
+  @up_to(@faults.max_clock_error * 2) - @faults.max_clock_error
+}
+
+fn Dice.chance(edit self, percent: Percent) -> Bool { @rng.below(100) < percent }
+
+fn Dice.up_to(edit self, most: Duration) -> Duration { @rng.between(0, most.micros()) * 1us }

@@ -1,0 +1,17 @@
+// What happened in a show, as an onlooker with the manager's clock would see it.
+import ./journal { Outcome }
+import ./protocol { Cue, CueNumber }
+
+// A desk is known by its position in the cluster.
+pub type Machine = booth | desk(Size)
+
+pub data Event { at: Moment, machine: Machine, what: Happening }
+
+pub type Happening =
+  | called(Cue)
+  | fired(Cue)
+  | logged(CueNumber, Outcome)
+  | asked(List<CueNumber>)
+  | resent(List<CueNumber>)
+  | lost_cues(List<CueNumber>)  // They were on their way to this machine.
+  | lost_request                // It was on its way from this machine.
