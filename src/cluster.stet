@@ -17,10 +17,12 @@ type Task =
   | update_arrives(to: Size, Update)
   | request_arrives(from: Size, Request)
   | resume(Machine, timer: Int)
+  | crash(Machine)
+  | restart(Machine)
 
 type Cluster {
   show: read Show,
-  last_deadline: Moment,  // From then on nothing is lost, so that every log can be completed.
+  last_deadline: Moment,  // From then on nothing is lost or crashes, so that the logs can finish.
   dice: Dice,
   agenda: Agenda<Task>,
   booth: Booth = Booth(),
@@ -41,6 +43,7 @@ pub fn perform(show: Show, take dice: Dice) -> Performance {
     clock_offsets,
   }
 
+  cluster.plan_crashes()
   cluster.run_booth()
   cluster.send_heartbeat()
   while cluster.agenda.advance() is some(task) { cluster.handle(task) }
@@ -56,27 +59,75 @@ fn Cluster.handle(edit self, task: Task) {
     }
     :request_arrives(from, request) => @repair(from, request)
     :resume(machine, timer) => if @timers.get(machine) == timer { @resume(machine) }
+    :crash(machine) => if @is_up(machine) and not @is_calm() { @crash(machine) }
+    :restart(machine) => @restart(machine)
   }
 }
 
+fn Cluster.plan_crashes(edit self) {
+  machines = [Machine.booth] + List.filled_by(@desks.size, index => Machine.desk(index))
+  for call in @show.calls {
+    for machine in machines {
+      delay = @dice.crash_delay(call.deadline - call.at) else continue
+      @agenda.add(call.at + delay - @agenda.now, :crash(machine))
+    }
+  }
+}
+
+fn Cluster.is_up(self, machine: Machine) -> Bool {
+  match machine {
+    :booth => @booth.is_up()
+    :desk(index) => @desks[index].is_up()
+  }
+}
+
+fn Cluster.crash(edit self, machine: Machine) {
+  // The machine never gets to act on a write that lands as it crashes.
+  if @dice.write_survives_crash() { _ = @finish_write(machine) }
+  match machine {
+    :booth => @booth.crash()
+    :desk(index) => @desks[index].crash()
+  }
+
+  @timers.increment(machine)
+  @note(machine, :crashed)
+  @agenda.add(@dice.downtime(), :restart(machine))
+}
+
+fn Cluster.restart(edit self, machine: Machine) {
+  match machine {
+    :booth => @booth.restart()
+    :desk(index) => {
+      @desks[index].restart()
+      @clock_offsets[index] = @dice.clock_offset()  // So the desk's clock may jump backward.
+    }
+  }
+
+  @note(machine, :restarted)
+  @resume(machine)
+}
+
 fn Cluster.resume(edit self, machine: Machine) {
-  @finish_write(machine)
+  if @finish_write(machine) is some(update) { @broadcast(update) }
   match machine {
     :booth => @run_booth()
     :desk(index) => @run_desk(index)
   }
 }
 
-fn Cluster.finish_write(edit self, machine: Machine) {
+// Returns the broadcast that was waiting for the write, if there is one.
+fn Cluster.finish_write(edit self, machine: Machine) -> Update? {
   match machine {
     :booth => if @booth.finish_write() is some(update) {
       for cue in update.cues { @note(machine, :called(cue)) }
-      @broadcast(update)
+      return update
     }
     :desk(index) => if @desks[index].finish_write() is some(:outcome(outcome)) {
       @note(machine, :logged(@desks[index].journal.outcomes.size, outcome))
     }
   }
+
+  none
 }
 
 // Calls the sheet's next cue, or waits for its time.
@@ -108,7 +159,8 @@ fn Cluster.send_heartbeat(edit self) {
 
   cue_count = @show.calls.size
   all_have_logged = @desks.all(each => each.journal.outcomes.size == cue_count)
-  all_will_hear = @is_calm() and @booth.saved.latest == cue_count
+  all_are_up = @booth.is_up() and @desks.all(each => each.is_up())
+  all_will_hear = @is_calm() and all_are_up and @booth.saved.latest == cue_count
   if not (all_have_logged or all_will_hear) { @agenda.add(@show.heartbeat, :heartbeat) }
 }
 

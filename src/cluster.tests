@@ -39,3 +39,31 @@ test "if nothing gets through in time, every cue is logged as a skip" {
 }
 
 test "a show may have no cues" { expect logs(show_of([]), Faults {}, 1) == [[], []] }
+
+test "with time to spare, crashes cost no cue but those that they leave in doubt" (seed: u64) {
+  trouble = Faults { crash: 100, max_write: 5ms, max_downtime: 10ms }
+  for log in logs(storm(1h), trouble, seed) {
+    expect log.size == 3
+    expect log.all(outcome => outcome is :fired | :passed | :in_doubt)
+  }
+}
+
+test "the logs are completed even if every machine is down when the show ends" (seed: u64) {
+  trouble = Faults { crash: 100, max_write: 5ms, max_downtime: 1m }
+  expect logs(storm(1s), trouble, seed).map(log => log.size) == [3, 3]
+}
+
+test "a desk settles a gap by the deadline, with no heartbeat to wake it" (seed: u64) {
+  show = Show { ..storm(1500ms), heartbeat: 1h }
+  events = perform(show, Dice(Faults { loss: 80 }, random.new(seed))).history
+  for asking in events {
+    :asked(missing) = asking.what else continue
+    for event in events {
+      if event.machine == asking.machine
+          and event.what is :logged(number, _)
+          and missing.has(number) {
+        expect event.at <= show.calls[number - 1].deadline
+      }
+    }
+  }
+}

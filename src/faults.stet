@@ -11,6 +11,8 @@ pub data Faults {
   max_delay: Span = 0s,
   max_write: Span = 0s,
   max_clock_error: Span = 0s,
+  crash: Percent = 0,  // For each machine and each cue.
+  max_downtime: Span = 0s,
 }
 
 pub type Dice { faults: Faults, rng: random.Rng }
@@ -30,6 +32,19 @@ pub fn Dice.write_time(edit self) -> Duration { @up_to(@faults.max_write) }
 pub fn Dice.clock_offset(edit self) -> Duration {
   @up_to(@faults.max_clock_error * 2) - @faults.max_clock_error
 }
+
+// Returns how long after a cue is called a machine crashes, if it does. Crashes at random times
+// would seldom hit the few milliseconds that matter, so half are aimed at the time that it takes to
+// save the cue, deliver it, and save an intent and an outcome.
+pub fn Dice.crash_delay(edit self, lifetime: Duration) -> Duration? {
+  if not @chance(@faults.crash) { return none }
+  window = if @chance(50) { @faults.max_delay + @faults.max_write * 3 } else { lifetime }
+  @up_to(window)
+}
+
+pub fn Dice.write_survives_crash(edit self) -> Bool { @chance(50) }
+
+pub fn Dice.downtime(edit self) -> Duration { @up_to(@faults.max_downtime) }
 
 fn Dice.chance(edit self, percent: Percent) -> Bool { @rng.below(100) < percent }
 

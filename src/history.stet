@@ -15,3 +15,5 @@ pub type Happening =
   | resent(List<CueNumber>)
   | lost_cues(List<CueNumber>)  // They were on their way to this machine.
   | lost_request                // It was on its way from this machine.
+  | crashed
+  | restarted
