@@ -1,0 +1,97 @@
+// Judges a performance by its cue sheet and its history. It calls none of the nodes' rules.
+import ./cluster { Show }
+import ./history { Event }
+import ./journal { Outcome }
+import ./node { Config }
+import ./protocol { Cue }
+import ./sheet { Call }
+
+pub table Offense | description: Str {
+  twice           | "fired twice"
+  out_of_order    | "was fired or logged out of order"
+  late            | "played late"
+  not_as_called   | "played early, on the wrong desk or with the wrong instruction"
+  false_entry     | "has a log entry that isn't true"
+  needless_skip   | "was skipped with time to spare"
+  unnoticed       | "was never logged"
+}
+
+pub data Violation { desk: Size, number: Int, offense: Offense }
+
+// What has been seen of one desk so far.
+type Watch { fired: Set<Int> = Set(), logged: Size = 0, has_crashed_since_entry: Bool = false }
+
+pub fn find_violations(show: Show, max_clock_error: Duration, events: [Event]) -> List<Violation> {
+  var found = List<Violation>(), watches = List.filled(show.nodes.size, Watch {})
+  for event in events {
+    :desk(desk) = event.machine else continue
+    edit watch = watches[desk]
+    match event.what {
+      :fired(cue) => {
+        if watch.judge_firing(show, desk, cue, event.at) is some(offense) {
+          found.push(Violation { desk, number: cue.number, offense })
+        }
+
+        watch.fired.add(cue.number)
+      }
+      :logged(number, outcome) => {
+        latest_reading = event.at + max_clock_error
+        if watch.judge_entry(show, desk, number, outcome, latest_reading) is some(offense) {
+          found.push(Violation { desk, number, offense })
+        }
+
+        watch.logged = number
+        watch.has_crashed_since_entry = false
+      }
+      :crashed => watch.has_crashed_since_entry = true
+      else => {}
+    }
+  }
+
+  for desk, watch in watches {
+    for number in watch.logged + 1..=show.calls.size {
+      found.push(Violation { desk, number, offense: :unnoticed })
+    }
+  }
+
+  found
+}
+
+fn Watch.judge_firing(self, show: Show, desk: Size, cue: Cue, at: Moment) -> Offense? {
+  if @fired.has(cue.number) { return :twice }
+  if cue.number != @logged + 1 { return :out_of_order }
+  call = show.calls.get(cue.number - 1) else return :not_as_called
+  if at >= call.deadline { return :late }
+
+  is_as_called =
+    at >= call.at and cue.instruction == call.instruction and is_own(call, show.nodes[desk])
+  if is_as_called { none } else { :not_as_called }
+}
+
+// `latest_reading` is the latest time that the desk's clock may have shown.
+fn Watch.judge_entry(
+  self,
+  show: Show,
+  desk: Size,
+  number: Int,
+  outcome: Outcome,
+  latest_reading: Moment,
+) -> Offense? {
+  if number != @logged + 1 { return :out_of_order }
+  call = show.calls.get(number - 1) else return :false_entry
+  is_true = match outcome {
+    :fired => @fired.has(number)
+    :passed => not @fired.has(number) and not is_own(call, show.nodes[desk])
+    :skipped_late | :skipped_missing => not @fired.has(number)
+    :in_doubt => @has_crashed_since_entry
+  }
+
+  if not is_true { return :false_entry }
+
+  has_time = call.deadline - latest_reading > show.nodes[desk].margin
+  if outcome is :skipped_late | :skipped_missing and has_time { :needless_skip } else { none }
+}
+
+fn is_own(call: Call, config: Config) -> Bool {
+  call.target is :both or call.target.name == config.department.name
+}
