@@ -1,2 +1,92 @@
-// The command comes once there's a cluster for it to drive.
-fn main() {}
+// The command, which runs one simulated show and reports on it.
+import cli
+import io
+import random
+import system
+import ./audit
+import ./cluster { Show }
+import ./faults { Dice, Faults, Percent }
+import ./node { Config }
+import ./report
+import ./sheet { Call, Span }
+
+const default_cue_count = 12
+
+type Interval = Duration where 0s < it <= sheet.year, "has to be above 0s, and at most a year"
+
+// Delivers a show's cues to lighting and sound nodes on a simulated network, and audits the result.
+// Each line of SHEET is a cue, as in "1m30s 2s sound Thunder": its time, its lifetime, its
+// department (lighting, sound or both) and its instruction.
+data Options {
+  sheet: cli.File?,
+  cues: Size?,                  // with no SHEET, how many cues to make up (default: 12)
+  lighting: Size = 2,           // how many lighting nodes there are
+  sound: Size = 1,              // how many sound nodes there are
+  seed: u64 = 1,                // the same seed repeats the same run
+  loss: Percent = 20,           // the chance that a message is lost
+  repeat: Percent = 10,         // the chance that a message arrives twice
+  delay: Span = 80ms,           // the longest that a message takes
+  write: Span = 20ms,           // the longest that a save takes
+  crash: Percent = 15,          // the chance that a node crashes, for each cue
+  downtime: Span = 2s,          // the longest that a restart takes
+  clock_error: Span = 20ms,     // how far a node's clock may really be off
+  margin: Span?,                // how far nodes assume it may be (default: --clock-error)
+  heartbeat: Interval = 200ms,  // how often the manager announces its latest cue
+  retry: Interval = 150ms,      // how often a node asks for a missing cue
+  summary: Bool,                // leave out the table of cues
+}
+  where sheet is none or cues is none, "--cues can't be used with a SHEET",
+    lighting > 0 or sound > 0, "there has to be a lighting or a sound node"
+
+Options is cli.Cli {
+  sheet as "SHEET",
+  loss as "--loss PERCENT",
+  repeat as "--repeat PERCENT",
+  crash as "--crash PERCENT"
+}
+
+fn Options.calls(self, edit rng: random.Rng) -> List<Call> {
+  file = @sheet else return sheet.improvise(@cues else default_cue_count, edit rng)
+  sheet.parse(io.read_text(file.path()))
+}
+
+fn Options.nodes(self) -> List<Config> {
+  config = Config { department: :lighting, margin: @margin else @clock_error, retry: @retry }
+  List.filled(@lighting, config) + List.filled(@sound, Config { ..config, department: :sound })
+}
+
+fn Options.faults(self) -> Faults {
+  Faults {
+    loss: @loss,
+    repeat: @repeat,
+    max_delay: @delay,
+    max_write: @write,
+    max_clock_error: @clock_error,
+    crash: @crash,
+    max_downtime: @downtime,
+  }
+}
+
+fn main() -> u8 {
+  options = cli.read<Options>("cues") catch e { return cli.report(e) }
+  var rng = random.new(options.seed)
+  calls = options.calls(edit rng) catch e {
+    return match e {
+      sheet.BadLine(bad) =>
+        io.report(2, "cues: line {bad.line_number}: {system.unquoted_line(bad.problem.message)}")
+      io.Error(reason) => io.report(2, "cues: {reason}")
+    }
+  }
+
+  show = Show { calls, nodes: options.nodes(), heartbeat: options.heartbeat }
+  performance = cluster.perform(show, Dice(options.faults(), rng))
+  violations = audit.find_violations(show, options.clock_error, performance.history)
+
+  var sections = List<Text>()
+  if not options.summary { sections.push(report.logs(show, performance.desks)) }
+  sections.push(report.totals(show, performance.desks))
+  sections.push(report.verdict(show, violations))
+  io.write_stdout(sections.join("\n")) catch e { return io.report(3, "cues: output was lost: {e}") }
+
+  if violations.is_empty() { 0 } else { 1 }
+}

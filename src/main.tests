@@ -1,0 +1,74 @@
+// These tests run the real main on a simulated machine.
+import server/scenarios { CommandResult, run_command }
+
+fn with_tool(scene: fn()) {
+  scenarios.run(
+    main,
+    autostart: false,
+    files: [
+      ("show", "1s 2s lighting Dim\n2s 0s sound Thunder\n3s 1s both Blackout\n"),
+      ("bad", "1s 2s props Sword\n"),
+    ],
+    scene,
+  )
+}
+
+const perfect = "--lighting 1 --loss 0 --repeat 0 --crash 0 --delay 0s --write 0s --clock-error 0s"
+
+test "a sheet's show is reported cue by cue" with scenarios {
+  expected = """
+    cue  instruction  lighting-1  sound-1
+      1  Dim          fired       passed
+      2  Thunder      passed      skipped (late)
+      3  Blackout     fired       fired
+
+    node        crashes  fired  passed  skipped (late)  skipped (missing)  in doubt
+    lighting-1        0      2       1               0                  0         0
+    sound-1           0      1       1               1                  0         0
+
+    Audit passed: every cue is logged, and none fired twice, late or out of order.
+
+    """
+  with_tool(() => {
+    expect run_command("show {perfect}") == CommandResult { stdout: expected }
+  })
+}
+
+test "a seed repeats a run" with scenarios {
+  with_tool(() => {
+    expect run_command("--seed 5") == run_command("--seed 5")
+    expect run_command("--seed 5") != run_command("--seed 6")
+  })
+}
+
+test "bad clocks make cues play late, unless the margin covers them" with scenarios {
+  with_tool(() => {
+    bad_clocks = "--cues 200 --summary --delay 1s --clock-error 1s"
+    expect run_command(bad_clocks).exit_code == 0
+
+    trusting = run_command("{bad_clocks} --margin 0s")
+    expect trusting.exit_code == 1 and trusting.stdout.contains("played late")
+  })
+}
+
+test "wrong input is refused" with scenarios {
+  with_tool(() => {
+    expect run_command("bad") == CommandResult {
+      exit_code: 2,
+      stderr: "cues: line 1: the department has to be lighting, sound or both\n",
+    }
+
+    for arguments in [
+      "absent",
+      "show --cues 3",
+      "--loss 101",
+      "--retry 0s",
+      "--heartbeat 0s",
+      "--delay=-1s",
+      "--lighting 0 --sound 0",
+    ] {
+      refusal = run_command(arguments)
+      expect refusal.exit_code == 2 and refusal.stdout == ""
+    }
+  })
+}
