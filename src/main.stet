@@ -33,6 +33,7 @@ data Options {
   margin: Span?,                // how far nodes assume it may be (default: --clock-error)
   heartbeat: Interval = 200ms,  // how often the manager announces its latest cue
   retry: Interval = 150ms,      // how often a node asks for a missing cue
+  timeline: Bool,               // begin with what happened, event by event
   summary: Bool,                // leave out the table of cues
 }
   where sheet is none or cues is none, "--cues can't be used with a SHEET",
@@ -83,6 +84,7 @@ fn main() -> u8 {
   violations = audit.find_violations(show, options.clock_error, performance.history)
 
   var sections = List<Text>()
+  if options.timeline { sections.push(report.timeline(show, performance.history)) }
   if not options.summary { sections.push(report.logs(show, performance.desks)) }
   sections.push(report.totals(show, performance.desks))
   sections.push(report.verdict(show, violations))

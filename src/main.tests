@@ -7,6 +7,7 @@ fn with_tool(scene: fn()) {
     autostart: false,
     files: [
       ("show", "1s 2s lighting Dim\n2s 0s sound Thunder\n3s 1s both Blackout\n"),
+      ("bell", "1.05s 1s sound Bell\u{1b}[2J\n"),
       ("bad", "1s 2s props Sword\n"),
     ],
     scene,
@@ -70,5 +71,18 @@ test "wrong input is refused" with scenarios {
       refusal = run_command(arguments)
       expect refusal.exit_code == 2 and refusal.stdout == ""
     }
+  })
+}
+
+test "the timeline tells the story, and a sheet can't put control codes in it" with scenarios {
+  expected = """
+      time  node        event
+    1.050s  manager     calls cue 1 for sound, good until 2.050s
+    1.050s  lighting-1  logs cue 1 as passed
+    1.050s  sound-1     FIRES cue 1: Bell\u{fffd}[2J
+    1.050s  sound-1     logs cue 1 as fired
+    """
+  with_tool(() => {
+    expect run_command("bell --timeline {perfect}").stdout.cut_text("\n\n").0 == expected
   })
 }

@@ -3,7 +3,10 @@ import unicode
 import ./audit { Violation }
 import ./cluster { Show }
 import ./desk { Desk }
+import ./history { Event, Happening }
 import ./journal { Outcome }
+import ./protocol { CueNumber }
+import ./sheet { curtain_up }
 
 // A desk's name counts the desks of its own department, as in "sound-2".
 fn desk_names(show: Show) -> List<Text> {
@@ -67,4 +70,45 @@ pub fn verdict(show: Show, violations: [Violation]) -> Text {
   lines =
     violations.map(each => "  {names[each.desk]}: cue {each.number} {each.offense.description}\n")
   "Audit FAILED:\n{lines.join("")}"
+}
+
+pub fn timeline(show: Show, events: [Event]) -> Text {
+  names = desk_names(show)
+  var rows: List<List<Text>> = [["time", "node", "event"]]
+  for event in events {
+    name: Text = match event.machine {
+      :booth => "manager"
+      :desk(index) => names[index]
+    }
+
+    rows.push([timestamp(event.at), name, describe(event.what)])
+  }
+
+  unicode.format_table(rows, [:right])
+}
+
+fn describe(what: Happening) -> Text {
+  match what {
+    :called(cue) =>
+      "calls cue {cue.number} for {cue.target.name}, good until {timestamp(cue.deadline)}"
+    :fired(cue) => "FIRES cue {cue.number}: {cue.instruction}"
+    :logged(number, outcome) => "logs cue {number} as {label(outcome)}"
+    :asked(numbers) => "asks for {cue_list(numbers)}"
+    :resent(numbers) => "resends {cue_list(numbers)}"
+    :lost_cues(numbers) => "misses {cue_list(numbers)}, lost on the network"
+    :lost_request => "has its request lost on the network"
+    :crashed => "crashes"
+    :restarted => "restarts"
+  }
+}
+
+fn cue_list(numbers: [CueNumber]) -> Text {
+  noun = if numbers.size == 1 { "cue" } else { "cues" }
+  list = numbers.map(number => "{number}").join(", ")
+  "{noun} {list}"
+}
+
+fn timestamp(at: Moment) -> Text {
+  ms = (at - curtain_up()).ms()
+  "{ms / 1000}.{(ms % 1000).zero_pad(3)}s"
 }
