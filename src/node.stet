@@ -54,6 +54,8 @@ pub fn Node.receive(edit self, update: Update) {
     if cue.number >= @next { @held.has(cue.number) }
   }
 
+  claim every number, cue in @held { update.cues.has(cue) or (old @held).get(number) == cue }
+
   if update.bulletin.latest > @bulletin.latest { @bulletin = update.bulletin }
   for cue in update.cues {
     if cue.number >= @next { @held[cue.number] = cue }
@@ -68,8 +70,18 @@ pub fn Node.step(edit self, now: Moment) -> Action {
     }
   }
 
-  // Thunder never comes from the lighting desk.
+  // Thunder never comes from the lighting desk, and the sound desk never passes it.
   claim if result is :fire(cue) { is_for(cue.target, @config.department) }
+  claim if result is :save(:outcome(:passed)) {
+    (old @held).get(old @next) is some(cue) and not is_for(cue.target, @config.department)
+  }
+
+  // What's fired is the cue that was received, with the deadline that it came with.
+  claim if result is :save(:intent) {
+    old @phase is :ready and @phase is :armed(cue) and (old @held).get(@next) == cue
+  }
+
+  claim if result is :fire(cue) { old @phase == :armed(cue) }
 
   // **No needless skip.** A cue is only skipped within the margin of its deadline or after it, or
   // when the manager has called it and no longer lists it.
