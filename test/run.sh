@@ -1,0 +1,28 @@
+#!/bin/sh
+# Runs large shows through the built program, $PROGRAM, in an empty folder.
+set -eu
+
+# A long, rough show. Its timeline is checked here too, without relying on the program's own audit.
+"$PROGRAM" --cues 50000 --loss 40 --repeat 30 --crash 30 --timeline --summary > out
+grep -q '^Audit passed' out
+awk '
+  function broken(rule) { print rule ": " $0; failed = 1 }
+  $3 == "calls" { deadline[$5] = $NF + 0 }
+  $3 == "FIRES" {
+    if ($5 + 0 <= fired[$2]) broken("twice or out of order")
+    if ($1 + 0 >= deadline[$5 + 0]) broken("late")
+    fired[$2] = $5 + 0
+    firings++
+  }
+  $3 == "logs" { if ($5 != ++logged[$2]) broken("a gap in the log"); entries++ }
+  END { exit failed || entries != 150000 || firings < 50000 }
+' out
+
+# A thousand nodes.
+"$PROGRAM" --cues 200 --lighting 500 --sound 500 --summary > out
+grep -q '^sound-500 ' out
+
+# Thousands of cues that are live at once.
+awk 'BEGIN { for (i = 0; i < 5000; i++) print "0s 1h both Go" }' > burst
+"$PROGRAM" burst > out
+grep -q '^5000  Go' out
