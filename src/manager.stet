@@ -32,10 +32,15 @@ pub fn Manager.forget_expired(edit self, now: Moment) {
 }
 
 // Heartbeats are how a node notices a lost final cue, which leaves no gap in the numbering.
-pub fn Manager.heartbeat(self) -> Update { Update { bulletin: @bulletin() } }
+pub fn Manager.heartbeat(self) -> Update {
+  claim result.bulletin == @bulletin()
+
+  Update { bulletin: @bulletin() }
+}
 
 // A cue that has been forgotten is left out, and the bulletin tells the node that it has expired.
 pub fn Manager.repair(self, request: Request) -> Update {
+  claim result.bulletin == @bulletin()
   claim every cue in @live {
     if request.missing.has(cue.number) { result.cues.has(cue) }
   }
