@@ -18,6 +18,7 @@
 - A cue's lifetime counts from its time on the sheet. If the manager is down then, it calls the cue when it's back, with the same deadline, even if that has passed.
 - A cue that a node has, but that's for the other department, is logged as passed even if it has expired.
 - Each log entry is one save, so a node that has missed many cues takes that many saves to catch up.
+- A desk is waiting for a cue if that's the next one to log, it has heard of it since it last started, and it isn't saving. The audit fails any such wait that goes past the deadline on the manager's clock, even if the cause is a clock that's slower than the margin allows.
 - Losses and crashes stop at the show's last deadline, and the run goes on until every log is complete. So even `--loss 100` ends, with every cue logged and none fired.
 - Half of the crashes are aimed at the moments just after a cue is called, and the rest fall anywhere in its lifetime. A node's clock gets a new error at each restart.
 - Blank lines and lines that start with `#` are ignored in a sheet. A time or a lifetime, there or in an option, is at most a year, which keeps arithmetic on times exact.

@@ -29,7 +29,7 @@ A cue sheet has a line for each cue, in time order, such as `2.2s 800ms sound Th
 - **Crashes.** A node saves its intent, fires, and saves the outcome. If it restarts and finds an intent with no outcome, it logs the cue as *in doubt* and moves on. A save is assumed to land whole or not at all.
 - **Clocks.** Deadlines are on the manager's clock. Other clocks are assumed to be within `--margin` of it, and may jump. A node only fires with more than the margin to spare, and checks that again after saving its intent. Firing itself is assumed to take no time.
 
-To see the audit catch late cues when the clocks are worse than the nodes assume:
+To see the audit catch late cues and overlong waits when the clocks are worse than the nodes assume:
 
     tmp/main --cues 200 --summary --delay 1s --clock-error 1s --margin 0s
 
@@ -50,4 +50,4 @@ For any messages, clock readings, crashes and restarts:
 
 The simulator isn't proved: that it gives each machine the right time and messages, and wakes it when it asks. Nor is it proved that a repair gets through, or that every log ends up complete. Those are tested on generated shows and faults. The cue sheet's reader and the report are tested by examples.
 
-Every run is also audited against the cue sheet, for all of the rules in NOTES.md but the sixth.
+Every run is also audited against the cue sheet, for all seven rules in NOTES.md.

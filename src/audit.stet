@@ -13,13 +13,19 @@ pub table Offense | description: Str {
   not_as_called   | "played early, on the wrong desk or with the wrong instruction"
   false_entry     | "has a log entry that isn't true"
   needless_skip   | "was skipped with time to spare"
+  stall           | "was waited for past its deadline"
   unnoticed       | "was never logged"
 }
 
 pub data Violation { desk: Size, number: Int, offense: Offense }
 
 // What has been seen of one desk so far.
-type Watch { fired: Set<Int> = Set(), logged: Size = 0, has_crashed_since_entry: Bool = false }
+type Watch {
+  fired: Set<Int> = Set(),
+  logged: Size = 0,
+  has_crashed_since_entry: Bool = false,
+  stalled_on: Int? = none,  // A long stall is only reported once.
+}
 
 pub fn find_violations(show: Show, max_clock_error: Duration, events: [Event]) -> List<Violation> {
   var found = List<Violation>(), watches = List.filled(show.nodes.size, Watch {})
@@ -42,6 +48,10 @@ pub fn find_violations(show: Show, max_clock_error: Duration, events: [Event]) -
 
         watch.logged = number
         watch.has_crashed_since_entry = false
+      }
+      :waited_for(number) => if is_stall(show, number, event.at) and watch.stalled_on != number {
+        found.push(Violation { desk, number, offense: :stall })
+        watch.stalled_on = number
       }
       :crashed => watch.has_crashed_since_entry = true
       else => {}
@@ -90,6 +100,12 @@ fn Watch.judge_entry(
 
   has_time = call.deadline - latest_reading > show.nodes[desk].margin
   if outcome is :skipped_late | :skipped_missing and has_time { :needless_skip } else { none }
+}
+
+// No wait is justified for a cue that isn't on the sheet.
+fn is_stall(show: Show, number: Int, waited_until: Moment) -> Bool {
+  call = show.calls.get(number - 1) else return true
+  waited_until > call.deadline
 }
 
 fn is_own(call: Call, config: Config) -> Bool {

@@ -34,6 +34,17 @@ test "the audit notices each way of breaking a rule" {
   expect offenses(1s, [fire]) == [:unnoticed]
 }
 
+test "a desk may wait for a cue up to its deadline, and no longer" {
+  wait: Happening = :waited_for(1)
+  skip: Happening = :logged(1, :skipped_missing)
+  expect offenses(2s, [wait, skip]) == []
+  expect offenses(2s + 1us, [wait, wait, skip]) == [:stall]
+  expect offenses(2s, [skip, :waited_for(2)]) == [:stall]
+
+  // A desk that only hears of a cue after its deadline hasn't waited for it.
+  expect offenses(1h, [skip]) == []
+}
+
 // Times are whole milliseconds of a similar size, so that they often tie or overtake each other.
 data Trial {
   cues: List<(u8, u8, Target)>,  // The pause before each cue, its lifetime and its target.

@@ -51,6 +51,12 @@ pub fn perform(show: Show, take dice: Dice) -> Performance {
 }
 
 fn Cluster.handle(edit self, task: Task) {
+  // These are all the ways that a desk's wait can end, so the audit sees how long each one lasted.
+  if task is :update_arrives(index, _) | :resume(:desk(index), _) | :crash(:desk(index))
+      and @desks[index].awaited_cue() is some(number) {
+    @note(:desk(index), :waited_for(number))
+  }
+
   match task {
     :heartbeat => @send_heartbeat()
     :update_arrives(to, update) => {

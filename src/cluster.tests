@@ -1,6 +1,6 @@
 import random
 import ./faults { Faults }
-import ./helpers { at }
+import ./helpers { at, cue, update }
 import ./journal { Outcome }
 
 fn show_of(calls: [Call], margin: node.Margin = 0s) -> Show {
@@ -66,4 +66,48 @@ test "a desk settles a gap by the deadline, with no heartbeat to wake it" (seed:
       }
     }
   }
+}
+
+// Returns a cluster whose first desk has just heard of a cue that expires at 120ms, from a manager
+// that's down for good.
+fn cluster_with_a_gap(show: Show) -> Cluster {
+  var cluster = Cluster {
+    show,
+    last_deadline: at(120ms),
+    dice: Dice(Faults {}, random.new(1)),
+    agenda: Agenda(at(0s)),
+    desks: show.nodes.map(config => Desk(config)),
+    clock_offsets: [0s, 0s],
+  }
+
+  cluster.booth.crash()
+  cluster.handle(:update_arrives(0, update([cue(1, 120ms)])))
+  cluster
+}
+
+fn one_short_cue() -> Show {
+  show_of([Call { at: at(0s), deadline: at(120ms), target: :both, instruction: "go" }], 10ms)
+}
+
+test "a desk is woken just when it asks, for each retry and then for the skip" {
+  show = one_short_cue()
+  var cluster = cluster_with_a_gap(show)
+  while cluster.agenda.advance() is some(task) { cluster.handle(task) }
+
+  deeds = cluster.history.filter(event => event.what is not :waited_for(_))
+  expect deeds.map(event => (event.at, event.what)) == [
+    (at(0s), :asked([1])),
+    (at(50ms), :asked([1])),
+    (at(100ms), :asked([1])),
+    (at(110ms), :logged(1, :skipped_missing)),
+  ]
+}
+
+test "a wait is on record, whatever ends it" {
+  show = one_short_cue()
+  var cluster = cluster_with_a_gap(show)
+  cluster.history.clear()
+  repair = update([cue(1, 120ms)], carrying: [1])
+  cluster.handle(each(Task.update_arrives(0, repair), :resume(:desk(0), 1), :crash(:desk(0))))
+  expect cluster.history[0] == Event { at: at(0s), machine: :desk(0), what: :waited_for(1) }
 }

@@ -2,7 +2,7 @@
 // claims on Desk hold after any sequence of messages, clock readings, crashes and restarts.
 import ./journal { Journal, Outcome, Record }
 import ./node { Action, Config, Node }
-import ./protocol { Update }
+import ./protocol { CueNumber, Update }
 
 pub type Desk {
   pub readonly config: Config,
@@ -70,6 +70,14 @@ spec fn is_in_step(running: Node, writing: Record?, saved: Journal, went_off: Bo
 pub fn Desk.new(config: Config) -> Desk { Desk { config, memory: Node.start(config, Journal()) } }
 
 pub fn Desk.is_up(self) -> Bool { @memory is not none }
+
+// Returns the next cue to log, if the desk has heard of it and isn't busy saving. This doesn't ask
+// what the node means to do, so it also shows a node that has overslept.
+pub fn Desk.awaited_cue(self) -> CueNumber? {
+  running = try @memory
+  next = @journal.next_number()
+  if @writing is none and next <= running.bulletin.latest { next } else { none }
+}
 
 // A desk that's down hears nothing.
 pub fn Desk.receive(edit self, update: Update) {

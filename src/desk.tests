@@ -60,3 +60,19 @@ test "a crash loses the cues that were held, and those sent while the desk is do
   desk.restart()
   expect desk.step(at(0s)) == :listen
 }
+
+test "a desk awaits a cue that it has heard of, unless it's saving or down" {
+  var desk = Desk(Config { department: :sound, margin: 10ms, retry: 100ms })
+  expect desk.awaited_cue() is none
+
+  desk.receive(update([cue(1, 1s), cue(2, 2s)]))
+  expect desk.awaited_cue() == 1
+  expect desk.step(at(1s)) == :save(:outcome(:skipped_missing))
+  expect desk.awaited_cue() is none
+
+  _ = desk.finish_write()
+  expect desk.awaited_cue() == 2
+
+  desk.crash()
+  expect desk.awaited_cue() is none
+}

@@ -11,6 +11,7 @@ pub type Happening =
   | called(Cue)
   | fired(Cue)
   | logged(CueNumber, Outcome)
+  | waited_for(CueNumber)  // Up to now, it knew of this cue and sat idle with no entry for it.
   | asked(List<CueNumber>)
   | resent(List<CueNumber>)
   | lost_cues(List<CueNumber>)  // They were on their way to this machine.

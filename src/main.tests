@@ -42,13 +42,15 @@ test "a seed repeats a run" with scenarios {
   })
 }
 
-test "bad clocks make cues play late, unless the margin covers them" with scenarios {
+test "bad clocks make cues play late and desks wait too long, unless the margin covers them"
+    with scenarios {
   with_tool(() => {
     bad_clocks = "--cues 200 --summary --delay 1s --clock-error 1s"
     expect run_command(bad_clocks).exit_code == 0
 
     trusting = run_command("{bad_clocks} --margin 0s")
     expect trusting.exit_code == 1 and trusting.stdout.contains("played late")
+    expect trusting.stdout.contains("was waited for past its deadline")
   })
 }
 

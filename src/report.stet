@@ -76,23 +76,25 @@ pub fn timeline(show: Show, events: [Event]) -> Text {
   names = desk_names(show)
   var rows: List<List<Text>> = [["time", "node", "event"]]
   for event in events {
+    description = describe(event.what) else continue
     name: Text = match event.machine {
       :booth => "manager"
       :desk(index) => names[index]
     }
 
-    rows.push([timestamp(event.at), name, describe(event.what)])
+    rows.push([timestamp(event.at), name, description])
   }
 
   unicode.format_table(rows, [:right])
 }
 
-fn describe(what: Happening) -> Text {
+fn describe(what: Happening) -> Text? {
   match what {
     :called(cue) =>
       "calls cue {cue.number} for {cue.target.name}, good until {timestamp(cue.deadline)}"
     :fired(cue) => "FIRES cue {cue.number}: {cue.instruction}"
     :logged(number, outcome) => "logs cue {number} as {label(outcome)}"
+    :waited_for(_) => none  // This is for the audit, and the other events already show a wait.
     :asked(numbers) => "asks for {cue_list(numbers)}"
     :resent(numbers) => "resends {cue_list(numbers)}"
     :lost_cues(numbers) => "misses {cue_list(numbers)}, lost on the network"
