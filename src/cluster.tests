@@ -1,6 +1,6 @@
 import random
 import ./faults { Faults }
-import ./helpers { at, cue, update }
+import ./helpers { at, cue, expect_rate, expect_spread, update }
 import ./journal { Outcome }
 
 fn show_of(calls: [Call], margin: node.Margin = 0s) -> Show {
@@ -68,18 +68,22 @@ test "a desk settles a gap by the deadline, with no heartbeat to wake it" (seed:
   }
 }
 
-// Returns a cluster whose first desk has just heard of a cue that expires at 120ms, from a manager
-// that's down for good.
-fn cluster_with_a_gap(show: Show) -> Cluster {
-  var cluster = Cluster {
+// Returns a cluster with nothing on its agenda, so that a test can decide what happens.
+fn idle_cluster(show: Show, trouble: Faults) -> Cluster {
+  Cluster {
     show,
     last_deadline: at(120ms),
-    dice: Dice(Faults {}, random.new(1)),
+    dice: Dice(trouble, random.new(1)),
     agenda: Agenda(at(0s)),
     desks: show.nodes.map(config => Desk(config)),
     clock_offsets: [0s, 0s],
   }
+}
 
+// Returns a cluster whose first desk has just heard of a cue that expires at 120ms, from a manager
+// that's down for good.
+fn cluster_with_a_gap(show: Show) -> Cluster {
+  var cluster = idle_cluster(show, Faults {})
   cluster.booth.crash()
   cluster.handle(:update_arrives(0, update([cue(1, 120ms)])))
   cluster
@@ -110,4 +114,167 @@ test "a wait is on record, whatever ends it" {
   repair = update([cue(1, 120ms)], carrying: [1])
   cluster.handle(each(Task.update_arrives(0, repair), :resume(:desk(0), 1), :crash(:desk(0))))
   expect cluster.history[0] == Event { at: at(0s), machine: :desk(0), what: :waited_for(1) }
+}
+
+// The rest check that each fault reaches the machines, since a show with no faults passes any
+// audit.
+
+type Message = broadcast | heartbeat | request | repair
+
+// Sends a thousand messages at time 0, and returns when they reach the first desk or the booth.
+fn arrivals(message: Message, trouble: Faults) -> List<Duration> {
+  show = one_short_cue()
+  var cluster = idle_cluster(show, trouble)
+  for _ in 0..1000 {
+    match message {
+      :broadcast => {
+        cluster.booth = Booth()
+        cluster.run_booth()
+        cluster.resume(:booth)
+      }
+      :heartbeat => cluster.handle(:heartbeat)
+      :request => {
+        cluster.desks[0] = Desk(show.nodes[0])
+        cluster.handle(:update_arrives(0, update([cue(1, 120ms)])))
+      }
+      :repair => cluster.handle(:request_arrives(0, Request { missing: [1] }))
+    }
+  }
+
+  var times = List<Duration>()
+  while cluster.agenda.advance() is some(task) {
+    if task is :update_arrives(0, _) | :request_arrives(0, _) {
+      times.push(cluster.agenda.now - at(0s))
+    }
+  }
+
+  times
+}
+
+test "every kind of message can be lost, repeated and delayed" {
+  message = each(Message.all)
+  expect arrivals(message, Faults {}) == List.filled(1000, 0s)
+  expect arrivals(message, Faults { loss: 100 }) == []
+  expect arrivals(message, Faults { repeat: 100 }) == List.filled(2000, 0s)
+  expect_spread(arrivals(message, Faults { repeat: 100, max_delay: 1s }), 0s, 1s)
+}
+
+// The cues are a minute apart, so that what happens to one is over before the next.
+fn slow_show(lifetime: Duration) -> Show {
+  calls = List.filled_by(1000, i => Call {
+    at: at(i * 1m),
+    deadline: at(i * 1m + lifetime),
+    target: :both,
+    instruction: "go",
+  })
+
+  Show { ..show_of(calls), heartbeat: 1m }
+}
+
+fn times_of(events: [Event], machine: Machine, is_wanted: fn(Happening) -> Bool) -> List<Moment> {
+  events.filter(event => event.machine == machine and is_wanted(event.what)).map(event => event.at)
+}
+
+fn lags(starts: [Moment], ends: [Moment]) -> List<Duration> {
+  expect starts.size == ends.size
+  List.filled_by(starts.size, i => ends[i] - starts[i])
+}
+
+fn each_machine() -> Machine { each(Machine.booth, :desk(0), :desk(1)) }
+
+test "every machine crashes, the manager's included, and is down for its downtime" {
+  machine = each_machine()
+  show = slow_show(10s)
+  events = perform(show, Dice(Faults { crash: 100, max_downtime: 5s }, random.new(1))).history
+  crashes = times_of(events, machine, what => what is :crashed)
+  after_call = lags(show.calls.map(call => call.at), crashes)
+  expect_rate(after_call.map(lag => lag == 0s), 50)
+  expect after_call.max() is some(latest) and 9.9s <= latest <= 10s
+  expect_spread(lags(crashes, times_of(events, machine, what => what is :restarted)), 0s, 5s)
+}
+
+test "a machine does nothing while it's down" {
+  machine = each_machine()
+  trouble = Faults { loss: 30, crash: 100, max_delay: 1s, max_write: 1s, max_downtime: 5s }
+  var is_down = false
+  for event in perform(slow_show(2s), Dice(trouble, random.new(1))).history {
+    if event.machine != machine or event.what is :lost_cues(_) { continue }
+    expect is_down == (event.what is :restarted)
+    is_down = event.what is :crashed
+  }
+}
+
+test "a manager that's down at a cue's time calls it when it's back, with the same deadline" {
+  show = one_short_cue()
+  var cluster = idle_cluster(show, Faults { max_downtime: 1h })
+  cluster.handle(:crash(:booth))
+  while cluster.agenda.advance() is some(task) { cluster.handle(task) }
+
+  expect cluster.agenda.now > at(120ms)
+  expect cluster.history.filter(event => event.at == cluster.agenda.now).map(event => event.what)
+    == [:restarted, :called(cue(1, 120ms)), :logged(1, :skipped_late), :logged(1, :skipped_late)]
+}
+
+test "the manager's save, the intent and the outcome each take time" {
+  show = slow_show(10s)
+  events = perform(show, Dice(Faults { max_write: 1s }, random.new(1))).history
+  called = times_of(events, :booth, what => what is :called(_))
+  fired = times_of(events, :desk(0), what => what is :fired(_))
+  expect_spread(lags(show.calls.map(call => call.at), called), 0s, 1s)
+  expect_spread(lags(called, fired), 0s, 1s)
+  expect_spread(lags(fired, times_of(events, :desk(0), what => what is :logged(_, _))), 0s, 1s)
+}
+
+test "a save that's under way at a crash may land or be lost, and nothing comes of it yet" {
+  show = one_short_cue()
+  var cluster = idle_cluster(show, Faults {})
+  var booth_saves = List<Bool>(), desk_saves = List<Bool>()
+  for _ in 0..2000 {
+    cluster.booth = Booth()
+    cluster.run_booth()
+    cluster.handle(:crash(:booth))
+    booth_saves.push(cluster.booth.saved.latest == 1)
+
+    cluster.desks[0] = Desk(show.nodes[0])
+    cluster.handle(:update_arrives(0, update([cue(1, 120ms)], carrying: [1])))
+    cluster.handle(:crash(:desk(0)))
+    desk_saves.push(cluster.desks[0].journal.has_intent)
+    expect cluster.desks[0].played == []
+  }
+
+  expect_rate(booth_saves, 50)
+  expect_rate(desk_saves, 50)
+  while cluster.agenda.advance() is some(task) { expect task is :resume(_, _) | :restart(_) }
+}
+
+// With no margin, a cue that expires as it's called shows a desk's clock: only a slow one fires it.
+test "each desk has its own clock error" {
+  config = Config { department: :sound, margin: 0s, retry: 1s }
+  show = Show { ..storm(0s), nodes: List.filled(2000, config) }
+  expect_rate(logs(show, Faults { max_clock_error: 1s }, 1).map(log => log[2] is :fired), 50)
+}
+
+test "a desk's clock gets a new error at each restart, and only then" {
+  for log in logs(slow_show(0s), Faults { max_clock_error: 1s, crash: 100 }, 1) {
+    expect_rate(log.map(outcome => outcome is :fired), 50)
+  }
+
+  for log in logs(slow_show(0s), Faults { max_clock_error: 1s }, 1) {
+    expect log.all(outcome => outcome == log[0])
+  }
+}
+
+test "losses go on until the last deadline, and the next heartbeat gets through" {
+  show = show_of([
+    Call { at: at(0s), deadline: at(each(4901ms, 5s)), target: :both, instruction: "long" },
+    Call { at: at(1s), deadline: at(2s), target: :both, instruction: "short" },
+  ])
+
+  events = perform(show, Dice(Faults { loss: 100 }, random.new(1))).history
+  expect times_of(events, :desk(0), what => what is :logged(_, _)) == [at(5s), at(5s)]
+}
+
+test "no machine crashes from the last deadline on" (seed: u64) {
+  events = perform(storm(1s), Dice(Faults { crash: 100, max_delay: 2s }, random.new(seed))).history
+  expect events.all(event => event.what is not :crashed or event.at < at(3s))
 }

@@ -1,22 +1,9 @@
 // A passed audit only means something if the dice make all the trouble that was asked for.
+import ./helpers { expect_rate, expect_spread }
 
 const rolls = 2000
 
 fn dice_for(trouble: Faults) -> Dice { Dice(trouble, random.new(1)) }
-
-// The seed is fixed, so this can't fail by bad luck. Never and always have to be exact.
-fn expect_rate(results: [Bool], percent: Percent) {
-  slack = if percent is 0 | 100 { 0 } else { results.size / 25 }
-  expect (results.count(result => result) - results.size * percent / 100).abs() <= slack
-}
-
-// Expects times that fill the whole range evenly, and never leave it.
-fn expect_spread(times: [Duration], low: Duration, high: Duration) {
-  edge = (high - low) / 100
-  expect times.min() is some(least) and low <= least <= low + edge
-  expect times.max() is some(most) and high - edge <= most <= high
-  if low < high { expect_rate(times.map(time => time < (low + high) / 2), 50) }
-}
 
 fn each_percent() -> Percent { each(0, 10, 70, 100) }
 

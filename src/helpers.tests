@@ -1,3 +1,4 @@
+import ./faults { Percent }
 import ./protocol { Bulletin, Cue, CueNumber, Expiry, Update }
 
 // Returns the time this long after the show starts.
@@ -15,4 +16,18 @@ pub fn update(live: [Cue], carrying: [Int] = []) -> Update {
   }
 
   Update { bulletin, cues: live.filter(each => carrying.has(each.number)) }
+}
+
+// This is for a thousand or more results from a fixed seed. Never and always have to be exact.
+pub fn expect_rate(results: [Bool], percent: Percent) {
+  slack = if percent is 0 | 100 { 0 } else { results.size / 25 }
+  expect (results.count(result => result) - results.size * percent / 100).abs() <= slack
+}
+
+// Expects times that fill the whole range evenly, and never leave it.
+pub fn expect_spread(times: [Duration], low: Duration, high: Duration) {
+  edge = (high - low) / 100
+  expect times.min() is some(least) and low <= least <= low + edge
+  expect times.max() is some(most) and high - edge <= most <= high
+  if low < high { expect_rate(times.map(time => time < (low + high) / 2), 50) }
 }
