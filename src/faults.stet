@@ -15,7 +15,7 @@ pub data Faults {
   max_downtime: Span = 0s,
 }
 
-pub type Dice { faults: Faults, rng: random.Rng }
+pub type Dice { pub readonly faults: Faults, rng: random.Rng }
 
 pub fn Dice.new(faults: Faults, take rng: random.Rng) -> Dice { Dice { faults, rng } }
 

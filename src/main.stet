@@ -68,7 +68,44 @@ fn Options.faults(self) -> Faults {
   }
 }
 
+spec fn is_as_asked(options: Options, show: Show, trouble: Faults) -> Bool {
+  trouble.loss == options.loss
+    and trouble.repeat == options.repeat
+    and trouble.max_delay == options.delay
+    and trouble.max_write == options.write
+    and trouble.max_clock_error == options.clock_error
+    and trouble.crash == options.crash
+    and trouble.max_downtime == options.downtime
+    and show.heartbeat == options.heartbeat
+    and show.nodes.size == options.lighting + options.sound
+    and every i, config in show.nodes {
+      (config.department is :lighting) == (i < options.lighting)
+        and config.margin == (options.margin else options.clock_error)
+        and config.retry == options.retry
+    }
+}
+
 fn main() -> u8 {
+  // The simulation gets just the nodes, faults and intervals that the command line asks for.
+  claim before cluster.perform(show, dice) {
+    any cli.read<Options>(_, _, _, _, _) returned options {
+      is_as_asked(options, show, dice.faults)
+    }
+  }
+
+  // The audit judges all of the show that was performed, and the exit code is only 0 if it passes.
+  claim before audit.find_violations(judged, max_clock_error, events) {
+    any cluster.perform(show, dice) returned performance {
+      judged == show
+        and max_clock_error == dice.faults.max_clock_error
+        and events == performance.history
+    }
+  }
+
+  claim if result == 0 {
+    after cluster.perform(_, _) returned _ { audit.find_violations returned [] }
+  }
+
   options = cli.read<Options>("cues") catch e { return cli.report(e) }
   var rng = random.new(options.seed)
   calls = options.calls(edit rng) catch e {
