@@ -2,6 +2,7 @@
 import ./manager { Manager }
 import ./protocol { Request, Update }
 import ./sheet { Call }
+import ./truth { is_true_cue, is_true_update }
 
 // A new cue on its way to the disk. No message mentions it until it gets there.
 type Draft { manager: Manager, broadcast: Update }
@@ -20,12 +21,33 @@ pub type Booth {
       and every cue in draft.broadcast.cues { cue.number == draft.manager.latest }
   }
 
+// Whether the booth has been calling this sheet. Each method keeps this true, so a number never
+// stands for two cues, and a crash never loses a cue that's still of use.
+pub spec fn Booth.follows(self, calls: [Call], now: Moment) -> Bool {
+  remembers(@saved, calls, now)
+    and (if @memory is some(running) { remembers(running, calls, now) })
+    and if @writing is some(draft) {
+      remembers(draft.manager, calls, now) and is_true_update(draft.broadcast, calls, now)
+    }
+}
+
+spec fn remembers(manager: Manager, calls: [Call], now: Moment) -> Bool {
+  manager.latest <= calls.size
+    and every cue in manager.live { is_true_cue(cue, calls) }
+    and every i in 0..manager.latest {
+      calls[i].deadline <= now or any cue in manager.live { cue.number == i + 1 }
+    }
+}
+
 pub fn Booth.new() -> Booth { Booth {} }
 
 pub fn Booth.is_up(self) -> Bool { @memory is not none }
 
 pub fn Booth.begin_call(edit self, call: Call, now: Moment) {
   require @writing is none
+  claim every calls: List<Call> {
+    if (old self).follows(calls, now) and calls.get(@saved.latest) == call { @follows(calls, now) }
+  }
 
   var manager = copy @memory else panic("a booth that's down can't call a cue")
   manager.forget_expired(now)
@@ -36,6 +58,13 @@ pub fn Booth.begin_call(edit self, call: Call, now: Moment) {
 // Lets the disk finish its write, if it has one, and returns the broadcast that may now be sent.
 pub fn Booth.finish_write(edit self) -> Update? {
   claim if result is some(update) { update.bulletin.latest == @saved.latest }
+  claim every calls: List<Call> {
+    every now: Moment {
+      if (old self).follows(calls, now) {
+        @follows(calls, now) and if result is some(update) { is_true_update(update, calls, now) }
+      }
+    }
+  }
 
   Draft { manager, broadcast } = try @writing.take()
   @saved = manager
@@ -46,6 +75,11 @@ pub fn Booth.finish_write(edit self) -> Update? {
 // Returns the repair for a request, or with no request, a heartbeat. A booth that's down is silent.
 pub fn Booth.update(edit self, request: Request?, now: Moment) -> Update? {
   claim if result is some(update) { update.bulletin.latest == @saved.latest }
+  claim every calls: List<Call> {
+    if (old self).follows(calls, now) {
+      @follows(calls, now) and if result is some(update) { is_true_update(update, calls, now) }
+    }
+  }
 
   edit running = @memory else return none
   running.forget_expired(now)
