@@ -3,6 +3,8 @@
 import ./journal { Journal, Outcome, Record }
 import ./node { Action, Config, Node }
 import ./protocol { CueNumber, Update }
+import ./sheet { Call }
+import ./truth { is_true_bulletin, is_true_cue, is_true_update }
 
 pub type Desk {
   pub readonly config: Config,
@@ -67,6 +69,15 @@ spec fn is_in_step(running: Node, writing: Record?, saved: Journal, went_off: Bo
   }
 }
 
+// Whether all that the node remembers is true to this sheet.
+pub spec fn Desk.follows(self, calls: [Call], show_time: Moment) -> Bool {
+  if @memory is some(running) {
+    is_true_bulletin(running.bulletin, calls, show_time)
+      and every _, cue in running.held { is_true_cue(cue, calls) }
+      and if running.phase is :armed(cue) { is_true_cue(cue, calls) }
+  }
+}
+
 pub fn Desk.new(config: Config) -> Desk { Desk { config, memory: Node.start(config, Journal()) } }
 
 pub fn Desk.is_up(self) -> Bool { @memory is not none }
@@ -81,6 +92,14 @@ pub fn Desk.awaited_cue(self) -> CueNumber? {
 
 // A desk that's down hears nothing.
 pub fn Desk.receive(edit self, update: Update) {
+  claim every calls: List<Call> {
+    every show_time: Moment {
+      if (old self).follows(calls, show_time) and is_true_update(update, calls, show_time) {
+        @follows(calls, show_time)
+      }
+    }
+  }
+
   if edit @memory is some(running) { running.receive(update) }
 }
 
@@ -89,6 +108,16 @@ pub fn Desk.receive(edit self, update: Update) {
 pub fn Desk.step(edit self, now: Moment) -> Action? {
   claim (result is none) == (old @memory is none or old @writing is not none)
   claim @played == if result is some(:fire(cue)) { old @played + [cue.number] } else { old @played }
+  claim every calls: List<Call> {
+    every show_time: Moment {
+      if (old self).follows(calls, show_time) {
+        @follows(calls, show_time)
+          and if result is some(action) {
+            is_right(action, @config, calls.get(@journal.outcomes.size), now, show_time)
+          }
+      }
+    }
+  }
 
   if @writing is not none { return none }
   edit running = @memory else return none
@@ -100,6 +129,29 @@ pub fn Desk.step(edit self, now: Moment) -> Action? {
   }
 
   action
+}
+
+// Judges an action by the sheet's line for the next cue, and not by what the node was told.
+pub spec fn is_right(
+  action: Action,
+  config: Config,
+  next: Call?,
+  now: Moment,
+  show_time: Moment,
+) -> Bool {
+  call = next else return action is :listen | :save(:outcome(:fired | :in_doubt))
+  is_own = call.target is :both or (call.target is :lighting) == (config.department is :lighting)
+  is_clock_good = show_time - now <= config.margin
+  match action {
+    :fire(cue) => is_own
+      and cue.instruction == call.instruction
+      and if is_clock_good { show_time < call.deadline }
+    :save(:outcome(:passed)) => not is_own
+    :save(:outcome(:skipped_late | :skipped_missing)) =>
+      call.deadline <= show_time or call.deadline - now <= config.margin
+    :wait(pause) => if is_clock_good { show_time + pause <= call.deadline }
+    :save(_) | :ask(_) | :listen => true
+  }
 }
 
 // Lets the disk finish its write, if it has one, and returns the record.
