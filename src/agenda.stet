@@ -1,16 +1,25 @@
 // Simulated time, and what's due to happen in it.
 
 pub type Agenda<T> { pub readonly now: Moment, entries: Heap<Entry<T>>, added: Size = 0 }
+  claim is_heap(@entries.items(), is_sooner)
+  claim every entry in @entries.items() { entry.due >= @now }
 
 // Entries that are due together come out in the order that they were added.
 type Entry<T> { due: Moment, serial: Size, item: T }
 
 fn is_sooner<T>(a: Entry<T>, b: Entry<T>) -> Bool { (a.due, a.serial) < (b.due, b.serial) }
 
+pub spec fn Agenda.has(self, item: T) -> Bool {
+  any entry in @entries.items() { identical(entry.item, item) }
+}
+
 pub fn Agenda.new<T>(now: Moment) -> Agenda<T> { Agenda { now, entries: Heap() } }
 
 pub fn Agenda.add(edit self, delay: Duration, take item: T) {
   require delay >= 0s
+  claim every other: T {
+    if @has(other) { identical(other, item) or (old self).has(other) }
+  }
 
   @entries.push(Entry { due: @now + delay, serial: @added, item }, is_sooner)
   @added += 1
@@ -18,6 +27,13 @@ pub fn Agenda.add(edit self, delay: Duration, take item: T) {
 
 // Moves the time on to the next item, and returns that item.
 pub fn Agenda.advance(edit self) -> T? {
+  // Time never runs backward, and nothing comes out that wasn't put in.
+  claim @now >= old @now
+  claim if result is some(item) { (old self).has(item) }
+  claim every item: T {
+    if @has(item) { (old self).has(item) }
+  }
+
   entry = try @entries.pop(is_sooner)
   @now = entry.due
   take entry.item

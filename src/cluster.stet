@@ -6,7 +6,9 @@ import ./faults { Dice }
 import ./history { Event, Happening, Machine }
 import ./node { Config }
 import ./protocol { Request, Update }
+import ./rules { is_right_entry, keeps_rules }
 import ./sheet { Call, curtain_up }
+import ./truth { is_true_update }
 
 pub data Show { calls: List<Call>, nodes: List<Config>, heartbeat: Duration } where heartbeat > 0s
 
@@ -31,8 +33,37 @@ type Cluster {
   timers: Map<Machine, Int> = Map(),  // Only a machine's latest timer goes off.
   history: List<Event> = [],
 }
+  claim every event in @history { keeps_rules(event, @show, @dice.faults.max_clock_error) }
+
+  // This is why that holds.
+  claim @booth.follows(@show.calls, @agenda.now)
+  claim every task: Task {
+    if @agenda.has(task) { is_true_task(task, @show, @agenda.now) }
+  }
+  claim @desks.size == @show.nodes.size and every i, each in @desks {
+    each.config == @show.nodes[i]
+      and each.follows(@show.calls, @agenda.now)
+      and if each.writing is some(:outcome(outcome)) {
+        is_right_entry(
+          outcome,
+          @show.calls.get(each.journal.outcomes.size),
+          each.config,
+          @agenda.now,
+          @dice.faults.max_clock_error,
+        )
+      }
+  }
+  claim every offset in @clock_offsets { offset.abs() <= @dice.faults.max_clock_error }
+
+spec fn is_true_task(task: Task, show: Show, now: Moment) -> Bool {
+  if task is :update_arrives(_, update) { is_true_update(update, show.calls, now) }
+}
 
 pub fn perform(show: Show, take dice: Dice) -> Performance {
+  claim every event in result.history {
+    keeps_rules(event, show, (old dice).faults.max_clock_error)
+  }
+
   clock_offsets = show.nodes.map(_ => dice.clock_offset())
   var cluster = Cluster {
     show,
@@ -51,6 +82,8 @@ pub fn perform(show: Show, take dice: Dice) -> Performance {
 }
 
 fn Cluster.handle(edit self, task: Task) {
+  proved require is_true_task(task, @show, @agenda.now)
+
   // These are all the ways that a desk's wait can end, so the audit sees how long each one lasted.
   if task is :update_arrives(index, _) | :resume(:desk(index), _) | :crash(:desk(index))
       and @desks[index].awaited_cue() is some(number) {
@@ -177,10 +210,14 @@ fn Cluster.repair(edit self, index: Size, request: Request) {
 }
 
 fn Cluster.broadcast(edit self, update: Update) {
+  proved require is_true_update(update, @show.calls, @agenda.now)
+
   for index in 0..@desks.size { @send_update(index, update) }
 }
 
 fn Cluster.send_update(edit self, to: Size, update: Update) {
+  proved require is_true_update(update, @show.calls, @agenda.now)
+
   is_delivered = @transmit(:update_arrives(to, update))
   if not is_delivered and not update.cues.is_empty() {
     @note(:desk(to), :lost_cues(update.cues.map(cue => cue.number)))
@@ -194,6 +231,8 @@ fn Cluster.send_request(edit self, from: Size, request: Request) {
 
 // This is the network. It returns false if it loses the message.
 fn Cluster.transmit(edit self, arrival: Task) -> Bool {
+  proved require is_true_task(arrival, @show, @agenda.now)
+
   if not @is_calm() and @dice.loses_message() { return false }
   for delay in @dice.deliveries() { @agenda.add(delay, arrival) }
   true
@@ -208,5 +247,11 @@ fn Cluster.set_timer(edit self, machine: Machine, delay: Duration) {
 }
 
 fn Cluster.note(edit self, machine: Machine, take what: Happening) {
+  proved require keeps_rules(
+    Event { at: @agenda.now, machine, what },
+    @show,
+    @dice.faults.max_clock_error,
+  )
+
   @history.push(Event { at: @agenda.now, machine, what })
 }

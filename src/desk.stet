@@ -3,6 +3,7 @@
 import ./journal { Journal, Outcome, Record }
 import ./node { Action, Config, Node }
 import ./protocol { CueNumber, Update }
+import ./rules { is_own }
 import ./sheet { Call }
 import ./truth { is_true_bulletin, is_true_cue, is_true_update }
 
@@ -11,8 +12,8 @@ pub type Desk {
   pub readonly journal: Journal = Journal(),
   pub readonly played: List<Int> = [],  // The cues that really went off. The node can't see this.
   pub readonly crashes: Size = 0,
-  memory: Node?,            // This is none while the desk is down.
-  writing: Record? = none,  // The record that's on its way to the disk.
+  memory: Node?,                         // This is none while the desk is down.
+  pub readonly writing: Record? = none,  // The record that's on its way to the disk.
 }
   // **Never twice,** and **in order.**
   claim every later in 0..@played.size {
@@ -132,7 +133,7 @@ pub fn Desk.step(edit self, now: Moment) -> Action? {
 }
 
 // Judges an action by the sheet's line for the next cue, and not by what the node was told.
-pub spec fn is_right(
+spec fn is_right(
   action: Action,
   config: Config,
   next: Call?,
@@ -140,13 +141,12 @@ pub spec fn is_right(
   show_time: Moment,
 ) -> Bool {
   call = next else return action is :listen | :save(:outcome(:fired | :in_doubt))
-  is_own = call.target is :both or (call.target is :lighting) == (config.department is :lighting)
   is_clock_good = show_time - now <= config.margin
   match action {
-    :fire(cue) => is_own
+    :fire(cue) => is_own(call, config)
       and cue.instruction == call.instruction
       and if is_clock_good { show_time < call.deadline }
-    :save(:outcome(:passed)) => not is_own
+    :save(:outcome(:passed)) => not is_own(call, config)
     :save(:outcome(:skipped_late | :skipped_missing)) =>
       call.deadline <= show_time or call.deadline - now <= config.margin
     :wait(pause) => if is_clock_good { show_time + pause <= call.deadline }

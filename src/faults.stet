@@ -30,6 +30,8 @@ pub fn Dice.deliveries(edit self) -> List<Duration> {
 pub fn Dice.write_time(edit self) -> Duration { @up_to(@faults.max_write) }
 
 pub fn Dice.clock_offset(edit self) -> Duration {
+  claim result.abs() <= @faults.max_clock_error
+
   @up_to(@faults.max_clock_error * 2) - @faults.max_clock_error
 }
 

@@ -1,0 +1,54 @@
+// The rules that every event of a show is proved to keep, judged by the cue sheet and the manager's
+// clock. The audit checks them again as the program runs, and shares no code with these.
+import ./cluster { Show }
+import ./history { Event }
+import ./journal { Outcome }
+import ./node { Config }
+import ./protocol { Cue }
+import ./sheet { Call }
+
+// `clock_error` is the most that a desk's clock is really off.
+pub spec fn keeps_rules(event: Event, show: Show, clock_error: Duration) -> Bool {
+  :desk(index) = event.machine else return true
+  match event.what {
+    :fired(cue) => show.nodes.get(index) is some(config)
+      and is_right_firing(cue, show.calls.get(cue.number - 1), config, event.at, clock_error)
+    :logged(number, outcome) => show.nodes.get(index) is some(config)
+      and is_right_entry(outcome, show.calls.get(number - 1), config, event.at, clock_error)
+    else => true
+  }
+}
+
+// **Never late,** and just as the sheet has it.
+spec fn is_right_firing(
+  cue: Cue,
+  line: Call?,
+  config: Config,
+  at: Moment,
+  clock_error: Duration,
+) -> Bool {
+  line is some(call)
+    and is_own(call, config)
+    and cue.instruction == call.instruction
+    and if clock_error <= config.margin { at < call.deadline }
+}
+
+// **No needless skip,** and no desk passes a cue of its own.
+pub spec fn is_right_entry(
+  outcome: Outcome,
+  line: Call?,
+  config: Config,
+  at: Moment,
+  clock_error: Duration,
+) -> Bool {
+  match outcome {
+    :passed => line is some(call) and not is_own(call, config)
+    :skipped_late | :skipped_missing =>
+      line is some(call) and call.deadline - at <= config.margin + clock_error
+    :fired | :in_doubt => true
+  }
+}
+
+pub spec fn is_own(call: Call, config: Config) -> Bool {
+  call.target is :both or (call.target is :lighting) == (config.department is :lighting)
+}
