@@ -13,6 +13,18 @@ pub spec fn Agenda.has(self, item: T) -> Bool {
   any entry in @entries.items() { identical(entry.item, item) }
 }
 
+pub spec fn Agenda.is_due_by(self, item: T, time: Moment) -> Bool {
+  any entry in @entries.items() { identical(entry.item, item) and entry.due <= time }
+}
+
+pub spec fn Agenda.keeps_all_of(self, earlier: Agenda<T>) -> Bool {
+  every item: T {
+    every time: Moment {
+      if earlier.is_due_by(item, time) { @is_due_by(item, time) }
+    }
+  }
+}
+
 pub fn Agenda.new<T>(now: Moment) -> Agenda<T> { Agenda { now, entries: Heap() } }
 
 pub fn Agenda.add(edit self, delay: Duration, take item: T) {
@@ -20,6 +32,12 @@ pub fn Agenda.add(edit self, delay: Duration, take item: T) {
   claim every other: T {
     if @has(other) { identical(other, item) or (old self).has(other) }
   }
+
+  claim every time: Moment {
+    if @now + delay <= time { @is_due_by(item, time) }
+  }
+
+  claim @keeps_all_of(old self)
 
   @entries.push(Entry { due: @now + delay, serial: @added, item }, is_sooner)
   @added += 1
@@ -32,6 +50,17 @@ pub fn Agenda.advance(edit self) -> T? {
   claim if result is some(item) { (old self).has(item) }
   claim every item: T {
     if @has(item) { (old self).has(item) }
+  }
+
+  // Nothing is dropped, and time never passes an item that's still to come.
+  claim every item: T {
+    every time: Moment {
+      if (old self).is_due_by(item, time) {
+        result is some(taken)
+          and @now <= time
+          and (identical(taken, item) or @is_due_by(item, time))
+      }
+    }
   }
 
   entry = try @entries.pop(is_sooner)

@@ -35,7 +35,7 @@ type Cluster {
 }
   claim every event in @history { keeps_rules(event, @show, @dice.faults.max_clock_error) }
 
-  // This is why that holds.
+  // This is why that holds: no machine or message has anything that isn't true to the sheet.
   claim @booth.follows(@show.calls, @agenda.now)
   claim every task: Task {
     if @agenda.has(task) { is_true_task(task, @show, @agenda.now) }
@@ -55,8 +55,34 @@ type Cluster {
   }
   claim every offset in @clock_offsets { offset.abs() <= @dice.faults.max_clock_error }
 
+  // A timer that has been set stays on the agenda.
+  claim every method { @agenda.keeps_all_of(old @agenda) }
+
 spec fn is_true_task(task: Task, show: Show, now: Moment) -> Bool {
   if task is :update_arrives(_, update) { is_true_update(update, show.calls, now) }
+}
+
+// Returns the deadline of the cue that a desk is waiting for, if its clock is good enough to keep
+// it.
+spec fn Cluster.awaited_deadline(self, index: Int) -> Moment? {
+  each = try @desks.get(index)
+  if each.config.margin < @dice.faults.max_clock_error { return none }
+  @show.calls.get((try each.awaited_cue()) - 1)?.deadline
+}
+
+// A desk that's waiting has a timer that will go off by the deadline.
+spec fn Cluster.will_wake(self, index: Size) -> Bool {
+  if @awaited_deadline(index) is some(deadline) {
+    @timers.get(:desk(index)) is some(timer)
+      and @agenda.is_due_by(:resume(:desk(index), timer), deadline)
+  }
+}
+
+// This machine has any timer that it needs, and no other desk has lost its own.
+spec fn Cluster.attends_to(self, machine: Machine, earlier: Cluster) -> Bool {
+  every i in 0..@desks.size {
+    if machine == :desk(i) or earlier.will_wake(i) { @will_wake(i) }
+  }
 }
 
 pub fn perform(show: Show, take dice: Dice) -> Performance {
@@ -77,12 +103,28 @@ pub fn perform(show: Show, take dice: Dice) -> Performance {
   cluster.plan_crashes()
   cluster.run_booth()
   cluster.send_heartbeat()
-  while cluster.agenda.advance() is some(task) { cluster.handle(task) }
+  while cluster.agenda.advance() is some(task) {
+    invariant every i in 0..cluster.desks.size { cluster.will_wake(i) }
+
+    cluster.handle(task)
+  }
+
   Performance { history: cluster.history, desks: cluster.desks }
 }
 
 fn Cluster.handle(edit self, task: Task) {
   proved require is_true_task(task, @show, @agenda.now)
+
+  // No wait is overdue, and each has a timer on the agenda, unless this task is that timer.
+  proved require every i in 0..@desks.size {
+    if @awaited_deadline(i) is some(deadline) { @agenda.now <= deadline }
+  }
+
+  proved require every i in 0..@desks.size {
+    @will_wake(i) or (@timers.get(:desk(i)) is some(timer) and task == :resume(:desk(i), timer))
+  }
+
+  claim every i in 0..@desks.size { @will_wake(i) }
 
   // These are all the ways that a desk's wait can end, so the audit sees how long each one lasted.
   if task is :update_arrives(index, _) | :resume(:desk(index), _) | :crash(:desk(index))
@@ -121,6 +163,8 @@ fn Cluster.is_up(self, machine: Machine) -> Bool {
 }
 
 fn Cluster.crash(edit self, machine: Machine) {
+  claim @attends_to(machine, old self)
+
   // The machine never gets to act on a write that lands as it crashes.
   if @dice.write_survives_crash() { _ = @finish_write(machine) }
   match machine {
@@ -134,6 +178,8 @@ fn Cluster.crash(edit self, machine: Machine) {
 }
 
 fn Cluster.restart(edit self, machine: Machine) {
+  claim @attends_to(machine, old self)
+
   match machine {
     :booth => @booth.restart()
     :desk(index) => {
@@ -147,6 +193,8 @@ fn Cluster.restart(edit self, machine: Machine) {
 }
 
 fn Cluster.resume(edit self, machine: Machine) {
+  claim @attends_to(machine, old self)
+
   if @finish_write(machine) is some(update) { @broadcast(update) }
   match machine {
     :booth => @run_booth()
@@ -179,8 +227,14 @@ fn Cluster.run_booth(edit self) {
 
 // Carries out a desk's actions until it has to wait.
 fn Cluster.run_desk(edit self, index: Size) {
+  claim @attends_to(:desk(index), old self)
+
   machine: Machine = :desk(index)
   while @desks[index].step(@agenda.now + @clock_offsets[index]) is some(action) {
+    invariant every i in 0..@desks.size {
+      if i != index and (old self).will_wake(i) { @will_wake(i) }
+    }
+
     match action {
       :fire(cue) => @note(machine, :fired(cue))
       :ask(request) => @send_request(index, request)

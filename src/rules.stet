@@ -15,6 +15,8 @@ pub spec fn keeps_rules(event: Event, show: Show, clock_error: Duration) -> Bool
       and is_right_firing(cue, show.calls.get(cue.number - 1), config, event.at, clock_error)
     :logged(number, outcome) => show.nodes.get(index) is some(config)
       and is_right_entry(outcome, show.calls.get(number - 1), config, event.at, clock_error)
+    :waited_for(number) => show.nodes.get(index) is some(config)
+      and is_right_wait(show.calls.get(number - 1), config, event.at, clock_error)
     else => true
   }
 }
@@ -47,6 +49,11 @@ pub spec fn is_right_entry(
       line is some(call) and call.deadline - at <= config.margin + clock_error
     :fired | :in_doubt => true
   }
+}
+
+// **The show goes on.**
+spec fn is_right_wait(line: Call?, config: Config, until: Moment, clock_error: Duration) -> Bool {
+  line is some(call) and if clock_error <= config.margin { until <= call.deadline }
 }
 
 pub spec fn is_own(call: Call, config: Config) -> Bool {
