@@ -65,7 +65,7 @@ spec fn is_in_step(running: Node, writing: Record?, saved: Journal, went_off: Bo
       :ready => not saved.has_intent
       :armed(_) => saved.has_intent and not went_off
       :fired => went_off
-      :unsure => true
+      :unsure => saved.has_intent
     }
   }
 }
@@ -79,6 +79,9 @@ pub spec fn Desk.follows(self, calls: [Call], show_time: Moment) -> Bool {
   }
 }
 
+// The highest number that has reached the desk since it last started.
+spec fn Desk.heard_of(self) -> Int { @memory?.bulletin.latest else 0 }
+
 pub fn Desk.new(config: Config) -> Desk { Desk { config, memory: Node.start(config, Journal()) } }
 
 pub fn Desk.is_up(self) -> Bool { @memory is not none }
@@ -86,6 +89,9 @@ pub fn Desk.is_up(self) -> Bool { @memory is not none }
 // Returns the next cue to log, if the desk has heard of it and isn't busy saving. This doesn't ask
 // what the node means to do, so it also shows a node that has overslept.
 pub fn Desk.awaited_cue(self) -> CueNumber? {
+  claim (result is not none) == (@writing is none and @journal.outcomes.size < @heard_of())
+  claim if result is some(number) { number == @journal.outcomes.size + 1 }
+
   running = try @memory
   next = @journal.next_number()
   if @writing is none and next <= running.bulletin.latest { next } else { none }
@@ -93,6 +99,10 @@ pub fn Desk.awaited_cue(self) -> CueNumber? {
 
 // A desk that's down hears nothing.
 pub fn Desk.receive(edit self, update: Update) {
+  claim if @is_up() {
+    @heard_of() == max((old self).heard_of(), update.bulletin.latest)
+  }
+
   claim every calls: List<Call> {
     every show_time: Moment {
       if (old self).follows(calls, show_time) and is_true_update(update, calls, show_time) {
@@ -109,6 +119,11 @@ pub fn Desk.receive(edit self, update: Update) {
 pub fn Desk.step(edit self, now: Moment) -> Action? {
   claim (result is none) == (old @memory is none or old @writing is not none)
   claim @played == if result is some(:fire(cue)) { old @played + [cue.number] } else { old @played }
+
+  // **Nothing goes unnoticed.** A desk only rests once its saved log has all that it has heard of.
+  claim @heard_of() == (old self).heard_of()
+  claim if result is some(:listen) { @journal.outcomes.size >= @heard_of() }
+
   claim every calls: List<Call> {
     every show_time: Moment {
       if (old self).follows(calls, show_time) {

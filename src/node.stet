@@ -42,6 +42,8 @@ pub type Node {
 
 // A first start is just a restart with an empty journal.
 pub fn Node.start(config: Config, journal: Journal) -> Node {
+  claim (result.phase is :unsure) == journal.has_intent
+
   phase: Phase = if journal.has_intent { :unsure } else { :ready }
   Node { config, next: journal.next_number(), phase }
 }
@@ -55,6 +57,7 @@ pub fn Node.receive(edit self, update: Update) {
   }
 
   claim every number, cue in @held { update.cues.has(cue) or (old @held).get(number) == cue }
+  claim every number, _ in old @held { @held.has(number) }
 
   if update.bulletin.latest > @bulletin.latest { @bulletin = update.bulletin }
   for cue in update.cues {
@@ -83,6 +86,10 @@ pub fn Node.step(edit self, now: Moment) -> Action {
 
   claim if result is :fire(cue) { old @phase == :armed(cue) }
 
+  // A doubt is about the cue that a crash cut short, and about no other.
+  claim (result is :save(:outcome(:in_doubt))) == (old @phase is :unsure)
+  claim @phase is not :unsure
+
   // **No needless skip.** A cue is only skipped within the margin of its deadline or after it, or
   // when the manager has called it and no longer lists it.
   claim if result is :save(:outcome(:skipped_late | :skipped_missing)) {
@@ -104,7 +111,13 @@ pub fn Node.step(edit self, now: Moment) -> Action {
     @next_deadline() is some(deadline) and 0s < pause <= deadline - now - @config.margin
   }
 
-  // Meanwhile it keeps asking for that cue.
+  // It can't get out of a wait, or into a skip, by forgetting what it has been sent.
+  claim @bulletin == old @bulletin
+  claim every number, cue in old @held {
+    if number >= @next { @held.get(number) == cue }
+  }
+
+  // While it waits, it keeps asking for that cue.
   claim if result is :ask(request) { request.missing.has(@next) }
   claim if result is :wait(pause) {
     @asked_at is some(asked_at) and pause <= @config.retry - (now - asked_at)
