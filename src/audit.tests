@@ -34,6 +34,54 @@ test "the audit notices each way of breaking a rule" {
   expect offenses(1s, [fire]) == [:unnoticed]
 }
 
+test "the audit holds a firing to the sheet, whatever the cue says of itself" {
+  log: Happening = :logged(1, :fired)
+  expect offenses(2s - 1us, [:fired(cue(1, 2s)), log]) == []
+  expect offenses(2s, [:fired(cue(1, 1h)), log]) == [:late]
+  expect offenses(1s, [:fired(Cue { ..cue(1, 2s), instruction: "stop" }), log]) == [:not_as_called]
+  expect offenses(1s, [:fired(cue(1, 2s)), log, :fired(cue(2, 2s)), :logged(2, :fired)])
+    == [:not_as_called, :false_entry]
+}
+
+test "each skip is held to the margin, and can't hide a firing" {
+  skip: Happening = :logged(1, each(Outcome.skipped_late, :skipped_missing))
+  expect offenses(1985ms, [skip]) == []
+  expect offenses(1985ms - 1us, [skip]) == [:needless_skip]
+  expect offenses(1999ms, [:fired(cue(1, 2s)), skip]) == [:false_entry]
+}
+
+// Judges a show of two lighting cues, in which desk 0 is for lighting and desk 1 for sound.
+fn violations(happenings: [(Size, Happening)]) -> List<(Size, Int, Offense)> {
+  call = Call { at: at(0s), deadline: at(1s), target: :lighting, instruction: "go" }
+  nodes = Department.all.map(department => Config { department, margin: 0s, retry: 1s })
+  show = Show { calls: [call, call], nodes, heartbeat: 1s }
+  events = happenings.map(((desk, what)) => Event { at: at(0s), machine: :desk(desk), what })
+  find_violations(show, 0s, events).map(found => (found.desk, found.number, found.offense))
+}
+
+test "each desk is judged on its own, by its department" {
+  fire: Happening = :fired(cue(1, 1s))
+  expect violations([
+    (0, fire),
+    (1, fire),
+    (0, :logged(1, :fired)),
+    (1, :logged(1, :passed)),
+    (0, :logged(2, :passed)),
+    (1, :logged(2, :passed)),
+  ]) == [(1, 1, :not_as_called), (1, 1, :false_entry), (0, 2, :false_entry)]
+  expect violations([(1, :logged(1, :passed))])
+    == [(0, 1, :unnoticed), (0, 2, :unnoticed), (1, 2, :unnoticed)]
+}
+
+test "a crash excuses one doubt on its own desk, and no log may jump a cue" {
+  expect violations([
+    (0, :crashed),
+    (1, :logged(2, :passed)),
+    (0, :logged(1, :in_doubt)),
+    (0, :logged(2, :in_doubt)),
+  ]) == [(1, 2, :out_of_order), (0, 2, :false_entry)]
+}
+
 test "a desk may wait for a cue up to its deadline, and no longer" {
   wait: Happening = :waited_for(1)
   skip: Happening = :logged(1, :skipped_missing)
@@ -87,6 +135,16 @@ test "no show breaks a rule, whatever goes wrong" (trial: Trial, seed: u64) {
 
   performance = cluster.perform(show, Dice(trouble, random.new(seed)))
   expect find_violations(show, trouble.max_clock_error, performance.history) == []
+
+  // The audit reads the history, while the user is shown the desks' logs, so they have to agree.
+  for index, desk in performance.desks {
+    events = performance.history.filter(event => event.machine == :desk(index))
+    expect desk.played
+      == events.filter_map(event => if event.what is :fired(fired) { fired.number } else { none })
+    expect desk.journal.outcomes
+      == events.filter_map(event => if event.what is :logged(_, outcome) { outcome } else { none })
+    expect desk.crashes == events.count(event => event.what is :crashed)
+  }
 }
 
 test "a long, rough show meets every outcome, and doubts on both sides, and breaks no rule" {
