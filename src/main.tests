@@ -126,6 +126,12 @@ test "bad clocks make cues play late and desks wait too long, unless the margin 
   })
 }
 
+test "--summary leaves out the table of cues, and nothing else" with scenarios {
+  with_tool(() => {
+    expect run_command("show --summary").stdout == run_command("show").stdout.cut_text("\n\n").1
+  })
+}
+
 test "wrong input is refused" with scenarios {
   with_tool(() => {
     expect run_command("bad") == CommandResult {
@@ -140,6 +146,8 @@ test "wrong input is refused" with scenarios {
       "--retry 0s",
       "--heartbeat 0s",
       "--delay=-1s",
+      "--downtime 366d",
+      "--retry 366d",
       "--lighting 0 --sound 0",
     ] {
       refusal = run_command(arguments)

@@ -8,11 +8,16 @@ test "a sheet has a cue on each line, and two may share a time" {
   expect parse(each("", "\u{feff}# Only a comment")) == []
 }
 
+test "a time and a lifetime may each be a whole year" {
+  expect parse("365d 365d both Go").map(call => call.deadline) == [at(730 * 24h)]
+}
+
 table Mistake        | line: Str            | problem: Problem {
   no_instruction     | "5s 1s sound"        | :too_short
   no_unit            | "5 1s sound Bell"    | :bad_time
   negative           | "5s -1s sound Bell"  | :bad_time
   far_future         | "366d 1s sound Bell" | :bad_time
+  endless            | "5s 366d sound Bell" | :bad_time
   no_such_department | "5s 1s props Bell"   | :bad_target
   too_early          | "4s 1s sound Bell"   | :out_of_order
 }

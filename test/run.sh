@@ -26,3 +26,11 @@ grep -q '^sound-500 ' out
 awk 'BEGIN { for (i = 0; i < 5000; i++) print "0s 1h both Go" }' > burst
 "$PROGRAM" burst > out
 grep -q '^5000  Go' out
+
+# Output that can't be written, where the system has a device for that.
+if [ -c /dev/full ]; then
+  status=0
+  "$PROGRAM" > /dev/full 2> errors || status=$?
+  [ "$status" -eq 3 ]
+  grep -q '^cues: output was lost' errors
+fi

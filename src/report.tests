@@ -1,0 +1,72 @@
+import ./helpers { at, cue, update }
+import ./node { Config }
+import ./protocol { Department }
+import ./sheet { Call }
+
+fn show_for(departments: [Department]) -> Show {
+  call = Call { at: at(0s), deadline: at(1s), target: :both, instruction: "go" }
+  nodes = departments.map(department => Config { department, margin: 0s, retry: 1s })
+  Show { calls: [call, call, call], nodes, heartbeat: 1s }
+}
+
+test "the timeline names each kind of trouble, and who had it" {
+  events = [
+    Event { at: at(5ms), machine: :desk(1), what: :lost_cues([1]) },
+    Event { at: at(1s), machine: :desk(1), what: :waited_for(1) },
+    Event { at: at(1s), machine: :desk(1), what: :asked([1, 3]) },
+    Event { at: at(1s), machine: :desk(1), what: :lost_request },
+    Event { at: at(1m), machine: :booth, what: :resent([1, 3]) },
+    Event { at: at(1m), machine: :desk(2), what: :crashed },
+    Event { at: at(1m), machine: :desk(2), what: :restarted },
+  ]
+  expected = """
+       time  node        event
+     0.005s  lighting-2  misses cue 1, lost on the network
+     1.000s  lighting-2  asks for cues 1, 3
+     1.000s  lighting-2  has its request lost on the network
+    60.000s  manager     resends cues 1, 3
+    60.000s  sound-1     crashes
+    60.000s  sound-1     restarts
+
+    """
+  expect timeline(show_for([:lighting, :lighting, :sound]), events) == expected
+}
+
+test "the tables show a doubt, a skip, a crash and a cue with no entry" {
+  show = show_for([:sound])
+  var desk = Desk(show.nodes[0])
+  desk.receive(update([cue(1, 1s)], carrying: [1]))
+  _ = desk.step(at(0s))
+  _ = desk.finish_write()
+  desk.crash()
+  desk.restart()
+  desk.receive(update([cue(2, 1s)]))
+  while desk.step(at(1s)) is some(:save(_)) { _ = desk.finish_write() }
+
+  expected = """
+    cue  instruction  sound-1
+      1  go           in doubt
+      2  go           skipped (missing)
+      3  go           ?
+    node     crashes  fired  passed  skipped (late)  skipped (missing)  in doubt
+    sound-1        1      0       0               0                  1         1
+
+    """
+  expect logs(show, [desk]) + totals(show, [desk]) == expected
+}
+
+test "a failed audit names each desk and cue" {
+  violations = [
+    Violation { desk: 1, number: 2, offense: :twice },
+    Violation { desk: 0, number: 3, offense: :stall },
+  ]
+  expected = """
+    Audit FAILED:
+      sound-1: cue 2 fired twice
+      lighting-1: cue 3 was waited for past its deadline
+
+    """
+  show = show_for([:lighting, :sound])
+  expect verdict(show, violations) == expected
+  expect verdict(show, violations[..1]).starts_with("Audit FAILED")
+}
