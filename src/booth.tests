@@ -26,3 +26,11 @@ test "a cue that was saved can be repaired after a restart, until it expires" {
   expect booth.update(Request { missing: [1] }, at(999ms)) == broadcast
   expect booth.update(Request { missing: [1] }, at(1s))?.cues.size == 0
 }
+
+test "an expired cue is dropped from the next save, so that bulletins stay short" {
+  var booth = booth_saving_a_cue()
+  _ = booth.finish_write()
+  booth.begin_call(Call { at: at(1s), deadline: at(2s), target: :both, instruction: "go" }, at(1s))
+  _ = booth.finish_write()
+  expect booth.saved.live.map(cue => cue.number) == [2]
+}

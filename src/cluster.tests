@@ -116,6 +116,26 @@ test "a wait is on record, whatever ends it" {
   expect cluster.history[0] == Event { at: at(0s), machine: :desk(0), what: :waited_for(1) }
 }
 
+test "heartbeats come at the show's interval" {
+  heartbeat = each(1ms, 70ms, 1m)
+  show = Show { ..one_short_cue(), heartbeat }
+  var cluster = idle_cluster(show, Faults {})
+  cluster.handle(:heartbeat)
+  while cluster.agenda.advance() is some(:update_arrives(_, _)) {}
+  expect cluster.agenda.now == at(heartbeat)
+}
+
+test "a repair goes to the desk that asked, and is on record" {
+  show = one_short_cue()
+  var cluster = idle_cluster(show, Faults {})
+  cluster.booth.begin_call(show.calls[0], at(0s))
+  _ = cluster.booth.finish_write()
+  cluster.handle(:request_arrives(1, Request { missing: [1] }))
+  expect cluster.history == [Event { at: at(0s), machine: :booth, what: :resent([1]) }]
+  expect cluster.agenda.advance() == :update_arrives(1, update([cue(1, 120ms)], carrying: [1]))
+  expect cluster.agenda.advance() is none
+}
+
 // The rest check that each fault reaches the machines, since a show with no faults passes any
 // audit.
 
@@ -202,6 +222,29 @@ test "a machine does nothing while it's down" {
     expect is_down == (event.what is :restarted)
     is_down = event.what is :crashed
   }
+}
+
+test "a manager that has crashed sends nothing, and a save that it lost is gone" {
+  show = one_short_cue()
+  var cluster = idle_cluster(show, Faults { max_downtime: 1h })
+  cluster.run_booth()
+  cluster.handle(:crash(:booth))
+  expect cluster.booth.finish_write() is none
+
+  cluster.handle(each(Task.heartbeat, :request_arrives(0, Request { missing: [1] })))
+  while cluster.agenda.advance() is some(task) { expect task is not :update_arrives(_, _) }
+}
+
+test "a desk logs its doubt as soon as it restarts, with no message to prompt it" {
+  show = one_short_cue()
+  var cluster = idle_cluster(show, Faults {})
+  cluster.handle(:update_arrives(0, update([cue(1, 120ms)], carrying: [1])))
+  cluster.resume(:desk(0))
+  cluster.desks[0].crash()
+  cluster.agenda = Agenda(at(0s))
+  cluster.handle(:restart(:desk(0)))
+  while cluster.agenda.advance() is some(task) { cluster.handle(task) }
+  expect cluster.desks[0].journal.outcomes == [:in_doubt]
 }
 
 test "a manager that's down at a cue's time calls it when it's back, with the same deadline" {

@@ -76,6 +76,15 @@ test "a gap holds up later cues, and is asked for until it's repaired" {
   expect node.run(120ms) == cues.flat_map(firing) + [:listen]
 }
 
+test "a new gap is asked for at once, and an expired cue isn't asked for" {
+  cues = [cue(1, 5s), cue(2, 5s), cue(3, 10ms)]
+  var node = node_with([update(cues)])
+  expect node.run(0s) == [asking([1, 2]), :wait(100ms)]
+
+  node.receive(update(cues, carrying: [1]))
+  expect node.run(1ms) == firing(cues[0]) + [asking([2]), :wait(100ms)]
+}
+
 test "a heartbeat reveals a lost final cue" {
   cues = [cue(1, 5s), cue(2, 5s)]
   var node = node_with([update(cues[..1], carrying: [1])])
