@@ -37,17 +37,30 @@ The rules are in src/node.stet and src/manager.stet. src/desk.stet and src/booth
 
 ## What's proved
 
-For any messages, clock readings, crashes and restarts:
+**Of the nodes' rules,** for any messages, clock readings, crashes and restarts:
 
 - No node fires a cue twice, or out of number order.
-- A cue that's logged as fired went off, and one that's logged as skipped or passed didn't. No entry changes, and a node has no more doubts than crashes.
-- A node whose clock is within the margin never fires a cue at or after its deadline.
-- A node only skips a cue if its clock is within the margin of the deadline or past it, or the manager has called the cue and no longer lists it. The manager's rules only drop a cue that has expired.
-- A node only waits for a cue that it lacks, and never asks to sleep past that cue's deadline on its own clock. It only goes idle when it has settled every cue that it has heard of.
+- A cue that's logged as fired went off, and one that's logged as skipped or passed didn't. No entry changes. A node only logs a doubt about a cue whose intent it finds at a restart, and has no more doubts than crashes.
+- A node only waits for a cue that it lacks. It only goes idle when its saved log has every cue that it has heard of since it last started.
 - The manager's messages only announce numbers that it has saved, and its saved number never goes back.
+
+**Of every simulated show,** whatever its sheet, faults and seed, by the sheet's deadlines and the manager's clock (src/rules.stet):
+
+- Each cue in a message is the sheet's cue of that number, even after the manager crashes. A bulletin has the sheet's deadlines, and leaves out no cue up to its latest number that hasn't expired.
+- A node only fires its own department's cues, with the sheet's instruction, and only passes the other's.
+- A node only skips a cue that has expired, or will within `--margin` plus `--clock-error`.
+- If `--margin` is at least `--clock-error`, no cue plays at or after its deadline, and no node waits past the deadline of its next cue, once it has heard of it. Time spent down or saving isn't waiting.
+
+**Of the command:** the simulation gets exactly the nodes, margin, intervals and faults that the options give. The audit is given that show's whole history, and a run only exits with 0 if the audit finds nothing.
+
+The proofs stop at the assumptions under "How it works". Those about firings, log entries and waits in a show speak of the events that the simulator records.
 
 ## What's only tested or checked
 
-The simulator isn't proved: that it gives each machine the right time and messages, and wakes it when it asks. Nor is it proved that a repair gets through, or that every log ends up complete. Those are tested on generated shows and faults. The cue sheet's reader and the report are tested by examples.
+- That a repair gets through, that a run ends, and that every log is then complete. These are tested on generated shows and faults.
+- That the simulator records each firing, log entry and wait, and keeps a desk's disk across a restart.
+- That the simulator really makes each fault, at the rate and over the range that it's given, for every machine and every kind of message, and that it keeps to `--heartbeat` and `--retry`.
+- That no cue is called before its time on the sheet.
+- The options' defaults, `--seed` and `--cues`, the cue sheet's reader, the report and the audit itself. These are tested by examples.
 
 Every run is also audited against the cue sheet, for all seven rules in NOTES.md.
