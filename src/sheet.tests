@@ -8,6 +8,11 @@ test "a sheet has a cue on each line, and two may share a time" {
   expect parse(each("", "\u{feff}# Only a comment")) == []
 }
 
+test "a sheet whose lines end with CR alone loses no cue" {
+  expect parse("0s 1s both Dim\r1s 1s both Bell\r").map(call => call.instruction) == ["Dim", "Bell"]
+  expect parse("# Act 1\r0s 1s both Dim\r").map(call => call.instruction) == ["Dim"]
+}
+
 test "a time and a lifetime may each be a whole year" {
   expect parse("365d 365d both Go").map(call => call.deadline) == [at(730 * 24h)]
 }
