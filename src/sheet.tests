@@ -13,6 +13,49 @@ test "a sheet whose lines end with CR alone loses no cue" {
   expect parse("# Act 1\r0s 1s both Dim\r").map(call => call.instruction) == ["Dim"]
 }
 
+// These are all the ways to end a line in Unicode.
+table Ending          | chars: Str {
+  line_feed           | "\n"
+  windows             | "\r\n"
+  carriage_return     | "\r"
+  vertical_tab        | "\u{b}"
+  form_feed           | "\u{c}"
+  next_line           | "\u{85}"
+  line_separator      | "\u{2028}"
+  paragraph_separator | "\u{2029}"
+}
+
+// A cue has the pause before it and its lifetime, in milliseconds.
+type Line = cue(u16, u16, Target) | comment | blank
+
+test "every cue and mistake is read from its own line, however the lines end" (
+  lines: List<(Line, Ending)>,
+) {
+  var text = "", calls = List<Call>(), elapsed = 0s
+  for i, (line, ending) in lines {
+    match line {
+      :cue(pause, lifetime, target) => {
+        elapsed += Int(pause) * 1ms
+        deadline = at(elapsed + Int(lifetime) * 1ms)
+        calls.push(Call { at: at(elapsed), deadline, target, instruction: "Déjà vu #{i}" })
+        text.add("{elapsed.ms()}ms {lifetime}ms\t{target.name} Déjà vu #{i}")
+      }
+      :comment => text.add("# 0s 1s both Cut in rehearsal")
+      :blank => text.add(" ")
+    }
+
+    text.add(ending.chars)
+  }
+
+  expect parse(text) == calls
+  _ = parse("{text}Curtain") catch e {
+    expect e == BadLine { line_number: lines.size + 1, problem: :too_short }
+    return
+  }
+
+  panic("the mistake was accepted")
+}
+
 test "a time and a lifetime may each be a whole year" {
   expect parse("365d 365d both Go").map(call => call.deadline) == [at(730 * 24h)]
 }
