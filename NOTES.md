@@ -21,4 +21,5 @@
 - A desk is waiting for a cue if that's the next one to log, it has heard of it since it last started, and it isn't saving. The audit fails any such wait that goes past the deadline on the manager's clock, even if the cause is a clock that's slower than the margin allows.
 - Losses and crashes stop at the show's last deadline, and the run goes on until every log is complete. So even `--loss 100` ends, with every cue logged and none fired.
 - Half of the crashes are aimed at the moments just after a cue is called, and the rest fall anywhere in its lifetime. A node's clock gets a new error at each restart.
-- Blank lines and lines that start with `#` are ignored in a sheet. A time or a lifetime, there or in an option, is at most a year, which keeps arithmetic on times exact.
+- A line of a sheet may end with LF, CR LF, CR or any of Unicode's other line endings. Blank lines and lines that start with `#` are ignored.
+- A time or a lifetime, in a sheet or an option, is at most a year, which keeps arithmetic on times exact.

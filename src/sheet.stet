@@ -25,7 +25,7 @@ pub data BadLine { line_number: Int, problem: Problem }
 // ignored.
 pub fn parse(text: Str) -> List<Call> {
   var calls = List<Call>()
-  for index, line in text.trim_prefix("\u{feff}").lines() {
+  for index, line in with_line_feeds(text.trim_prefix("\u{feff}")).lines() {
     if line.is_blank() or line.trim_start().starts_with("#") { continue }
     line_number = index + 1
     call = parse_call(line) catch problem { fail BadLine { line_number, problem } }
@@ -37,6 +37,16 @@ pub fn parse(text: Str) -> List<Call> {
   }
 
   calls
+}
+
+// `lines` only knows LF and CR LF. A line that ended in any other way would swallow the next cue.
+fn with_line_feeds(text: Str) -> Text {
+  var plain = text.replace("\r\n", "\n")
+  for ending in ["\r", "\u{b}", "\u{c}", "\u{85}", "\u{2028}", "\u{2029}"] {
+    plain = plain.replace(ending, "\n")
+  }
+
+  plain
 }
 
 fn parse_call(line: Str) -> Call {
