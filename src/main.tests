@@ -156,6 +156,17 @@ test "wrong input is refused" with scenarios {
   })
 }
 
+const slowest = "--lighting 0 --write 365d --heartbeat 365d --retry 365d --summary"
+
+test "a show that would outlast the simulated clock is refused" with scenarios {
+  with_tool(() => {
+    expect run_command("--cues 40000 {slowest}") == CommandResult {
+      exit_code: 2,
+      stderr: "cues: --write times the number of cues has to be at most 1000 years\n",
+    }
+  })
+}
+
 test "the timeline tells the story, and a sheet can't put control codes in it" with scenarios {
   expected = """
       time  node        event
