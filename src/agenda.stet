@@ -29,6 +29,7 @@ pub fn Agenda.new<T>(now: Moment) -> Agenda<T> { Agenda { now, entries: Heap() }
 
 pub fn Agenda.add(edit self, delay: Duration, take item: T) {
   require delay >= 0s
+  require (@now + delay) - @now == delay  // A sum of times is clamped, which would stop the clock.
   claim every other: T {
     if @has(other) { identical(other, item) or (old self).has(other) }
   }
