@@ -22,4 +22,4 @@
 - Losses and crashes stop at the show's last deadline, and the run goes on until every log is complete. So even `--loss 100` ends, with every cue logged and none fired.
 - Half of the crashes are aimed at the moments just after a cue is called, and the rest fall anywhere in its lifetime. A node's clock gets a new error at each restart.
 - A line of a sheet may end with LF, CR LF, CR or any of Unicode's other line endings. Blank lines and lines that start with `#` are ignored.
-- A time or a lifetime, in a sheet or an option, is at most a year, which keeps arithmetic on times exact.
+- A time or a lifetime, in a sheet or an option, is at most a year, and `--write` times the number of cues is at most 1,000 years. That keeps arithmetic on times exact.

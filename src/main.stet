@@ -12,6 +12,9 @@ import ./sheet { Call, Span }
 
 const default_cue_count = 12
 
+// Saves are the only delays that add up, a few for each cue, and the clock ends after 18,000 years.
+const max_years_of_saves = 1000
+
 type Interval = Duration where 0s < it <= sheet.year, "has to be above 0s, and at most a year"
 
 // Delivers a show's cues to lighting and sound nodes on a simulated network, and audits the result.
@@ -114,6 +117,13 @@ fn main() -> u8 {
         io.report(2, "cues: line {bad.line_number}: {system.unquoted_line(bad.problem.message)}")
       io.Error(reason) => io.report(2, "cues: {reason}")
     }
+  }
+
+  if options.write * calls.size > sheet.year * max_years_of_saves {
+    return io.report(
+      2,
+      "cues: --write times the number of cues has to be at most {max_years_of_saves} years",
+    )
   }
 
   show = Show { calls, nodes: options.nodes(), heartbeat: options.heartbeat }

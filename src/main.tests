@@ -167,6 +167,15 @@ test "a show that would outlast the simulated clock is refused" with scenarios {
   })
 }
 
+test "the longest show that's allowed fits the clock, with every delay at its limit"
+    with scenarios {
+  longest = "{slowest} --delay 365d --downtime 365d --clock-error 365d --crash 100"
+  with_tool(() => {
+    expect run_command("--cues 1000 {longest}").exit_code == 0
+    expect run_command("--cues 1001 {longest}").exit_code == 2
+  })
+}
+
 test "the timeline tells the story, and a sheet can't put control codes in it" with scenarios {
   expected = """
       time  node        event
