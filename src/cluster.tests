@@ -76,7 +76,7 @@ fn idle_cluster(show: Show, trouble: Faults) -> Cluster {
     dice: Dice(trouble, random.new(1)),
     agenda: Agenda(at(0s)),
     desks: show.nodes.map(config => Desk(config)),
-    clock_offsets: [0s, 0s],
+    clock_offsets: show.nodes.map(_ => 0s),
   }
 }
 
@@ -134,6 +134,23 @@ test "a repair goes to the desk that asked, and is on record" {
   expect cluster.history == [Event { at: at(0s), machine: :booth, what: :resent([1]) }]
   expect cluster.agenda.advance() == :update_arrives(1, update([cue(1, 120ms)], carrying: [1]))
   expect cluster.agenda.advance() is none
+}
+
+test "one request repairs all of a desk's gaps, whichever desk it is" {
+  one = one_short_cue()
+  show = Show { ..one, calls: List.filled(3, one.calls[0]), nodes: List.filled(5, one.nodes[0]) }
+  var cluster = idle_cluster(show, Faults {})
+  for call in show.calls {
+    cluster.booth.begin_call(call, at(0s))
+    _ = cluster.booth.finish_write()
+  }
+
+  index = each(0..5)
+  cluster.handle(:update_arrives(index, cluster.booth.saved.heartbeat()))
+  while cluster.agenda.advance() is some(task) { cluster.handle(task) }
+
+  expect times_of(cluster.history, :desk(index), what => what is :asked(_)) == [at(0s)]
+  expect cluster.desks[index].played == [1, 2, 3]
 }
 
 // The rest check that each fault reaches the machines, since a show with no faults passes any
