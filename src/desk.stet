@@ -82,6 +82,11 @@ pub spec fn Desk.follows(self, calls: [Call], show_time: Moment) -> Bool {
 // The highest number that has reached the desk since it last started.
 spec fn Desk.heard_of(self) -> Int { @memory?.bulletin.latest else 0 }
 
+// Whether the desk has no need to ask for this cue, since it has it or is past it.
+spec fn Desk.has_got(self, number: Int) -> Bool {
+  @memory is some(running) and (number < running.next or running.held.has(number))
+}
+
 pub fn Desk.new(config: Config) -> Desk { Desk { config, memory: Node.start(config, Journal()) } }
 
 pub fn Desk.is_up(self) -> Bool { @memory is not none }
@@ -101,6 +106,7 @@ pub fn Desk.awaited_cue(self) -> CueNumber? {
 pub fn Desk.receive(edit self, update: Update) {
   claim if @is_up() {
     @heard_of() == max((old self).heard_of(), update.bulletin.latest)
+      and every cue in update.cues { @has_got(cue.number) }
   }
 
   claim every calls: List<Call> {
