@@ -41,7 +41,7 @@ The rules are in src/node.stet and src/manager.stet. src/desk.stet and src/booth
 
 - No node fires a cue twice, or out of number order.
 - A cue that's logged as fired went off, and one that's logged as skipped or passed didn't. No entry changes. A node only logs a doubt about a cue whose intent it finds at a restart, and has no more doubts than crashes.
-- A node only waits for a cue that it lacks. It only goes idle when its saved log has every cue that it has heard of since it last started.
+- A running node takes in every cue that reaches it, and only waits for a cue that it lacks. It only goes idle when its saved log has every cue that it has heard of since it last started.
 - The manager's messages only announce numbers that it has saved, and its saved number never goes back.
 
 **Of every simulated show,** whatever its sheet, faults and seed, by the sheet's deadlines and the manager's clock (src/rules.stet):
@@ -53,11 +53,11 @@ The rules are in src/node.stet and src/manager.stet. src/desk.stet and src/booth
 
 **Of the command:** the simulation gets exactly the nodes, margin, intervals and faults that the options give. The audit is given that show's whole history, and a run only exits with 0 if the audit finds nothing.
 
-The proofs stop at the assumptions under "How it works". Those about firings, log entries and waits in a show speak of the events that the simulator records.
+The proofs stop at the assumptions under "How it works". Those about firings, log entries and waits in a show speak of the events that the simulator records. They don't say that any cue gets played: a show in which every cue arrives too late meets them all, and passes the audit, so read a run's totals for its skips.
 
 ## What's only tested or checked
 
-- That a repair gets through, that a run ends, and that every log is then complete. These are tested on generated shows and faults.
+- That broadcasts and repairs get through, that a run ends, and that every log is then complete. These are tested on generated shows and faults.
 - That the simulator records each firing, log entry and wait, and keeps a desk's disk across a restart.
 - That the simulator really makes each fault, at the rate and over the range that it's given, for every machine and every kind of message, and that it keeps to `--heartbeat` and `--retry`.
 - That no cue is called before its time on the sheet.
