@@ -1,5 +1,5 @@
 // These tests run the real main on a simulated machine.
-import server/scenarios { CommandResult, run_command }
+import server/scenarios { CommandResult, run_command, write_file }
 
 fn with_tool(scene: fn()) {
   scenarios.run(
@@ -187,4 +187,53 @@ test "the timeline tells the story, and a sheet can't put control codes in it" w
   with_tool(() => {
     expect run_command("bell --timeline {perfect}").stdout.cut_text("\n\n").0 == expected
   })
+}
+
+// Runs a sheet with one lighting desk, and expects this report and a clean audit.
+fn expect_report(cue_sheet: Str, arguments: Str, tables: Str) {
+  verdict = "Audit passed: every cue is logged, and none fired twice, late or out of order."
+  with_tool(() => {
+    write_file("show.cues", cue_sheet)
+    expect run_command("show.cues --lighting 1 --repeat 0 {arguments}")
+      == CommandResult { stdout: "{tables}\n\n{verdict}\n" }
+  })
+}
+
+// The desk misses cue 1 and gets cue 2, and no repair comes in time.
+const first_cue_lost = "--sound 0 --loss 50 --crash 0 --heartbeat 1h --retry 1h --seed 21"
+
+test "a lost cue of the other department's doesn't hold up a desk" with scenarios {
+  expected = """
+    cue  instruction  lighting-1
+      1  Rain         passed
+      2  Flash        fired
+
+    node        crashes  fired  passed  skipped (late)  skipped (missing)  in doubt
+    lighting-1        0      1       1               0                  0         0
+    """
+  expect_report("0s 10s sound Rain\n1s 500ms lighting Flash\n", first_cue_lost, expected)
+}
+
+test "a lost cue for both departments holds up later ones until it expires" with scenarios {
+  expected = """
+    cue  instruction  lighting-1
+      1  Storm        skipped (missing)
+      2  Flash        skipped (late)
+
+    node        crashes  fired  passed  skipped (late)  skipped (missing)  in doubt
+    lighting-1        0      0       0               1                  1         0
+    """
+  expect_report("0s 10s both Storm\n1s 500ms lighting Flash\n", first_cue_lost, expected)
+}
+
+test "a cue that expired before a desk heard of it is skipped, whoever it was for" with scenarios {
+  expected = """
+    cue  instruction  lighting-1
+      1  Rain         skipped (missing)
+      2  Flash        fired
+
+    node        crashes  fired  passed  skipped (late)  skipped (missing)  in doubt
+    lighting-1        0      1       0               0                  1         0
+    """
+  expect_report("0s 500ms sound Rain\n1s 500ms lighting Flash\n", first_cue_lost, expected)
 }
