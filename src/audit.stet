@@ -3,7 +3,7 @@ import ./cluster { Show }
 import ./history { Event }
 import ./journal { Outcome }
 import ./node { Config }
-import ./protocol { Cue }
+import ./protocol { Cue, CueNumber }
 import ./sheet { Call }
 
 pub table Offense | description: Str {
@@ -15,6 +15,7 @@ pub table Offense | description: Str {
   needless_skip   | "was skipped with time to spare"
   stall           | "was waited for past its deadline"
   unnoticed       | "was never logged"
+  not_its_own     | "was for the other department, but was asked for, waited for or skipped early"
 }
 
 pub data Violation { desk: Size, number: Int, offense: Offense }
@@ -55,6 +56,12 @@ pub fn find_violations(show: Show, max_clock_error: Duration, events: [Event]) -
       }
       :crashed => watch.has_crashed_since_entry = true
       else => {}
+    }
+
+    for number in treated_as_own(show, event) {
+      if show.calls.get(number - 1) is some(call) and not is_own(call, show.nodes[desk]) {
+        found.push_unique(Violation { desk, number, offense: :not_its_own })
+      }
     }
   }
 
@@ -106,6 +113,17 @@ fn Watch.judge_entry(
 fn is_stall(show: Show, number: Int, waited_until: Moment) -> Bool {
   call = show.calls.get(number - 1) else return true
   waited_until > call.deadline
+}
+
+// Returns the cues for which a desk has done something that it may only do for its own.
+fn treated_as_own(show: Show, event: Event) -> List<CueNumber> {
+  match event.what {
+    :asked(numbers) => numbers
+    :waited_for(number) => [number]
+    :logged(number, :skipped_late | :skipped_missing)
+      if show.calls.get(number - 1) is some(call) and event.at < call.deadline => [number]
+    else => []
+  }
 }
 
 fn is_own(call: Call, config: Config) -> Bool {

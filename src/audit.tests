@@ -93,6 +93,28 @@ test "a desk may wait for a cue up to its deadline, and no longer" {
   expect offenses(1h, [skip]) == []
 }
 
+// Judges whether a lighting desk meddled with a show whose second cue expires at 1s.
+fn meddlings(target: Target, elapsed: Duration, what: Happening) -> List<Int> {
+  call = Call { at: at(0s), deadline: at(1s), target: :lighting, instruction: "go" }
+  nodes = [Config { department: :lighting, margin: 10ms, retry: 1s }]
+  show = Show { calls: [call, Call { ..call, target }], nodes, heartbeat: 1s }
+  find_violations(show, 5ms, [Event { at: at(elapsed), machine: :desk(0), what }])
+    .filter(found => found.offense is :not_its_own)
+    .map(found => found.number)
+}
+
+test "a desk may only ask for its own cues, wait for them or skip them early" {
+  skip: Happening = :logged(2, each(Outcome.skipped_late, :skipped_missing))
+  for what in [:asked([1, 2]), :waited_for(2), skip] {
+    expect meddlings(:sound, 1s - 1us, what) == [2]
+    expect meddlings(:lighting, 1s - 1us, what) == []
+    expect meddlings(:both, 1s - 1us, what) == []
+  }
+
+  expect meddlings(:sound, 1s, skip) == []
+  expect meddlings(:sound, 0s, :logged(2, :passed)) == []
+}
+
 // Times are whole milliseconds of a similar size, so that they often tie or overtake each other.
 data Trial {
   cues: List<(u8, u8, Target)>,  // The pause before each cue, its lifetime and its target.

@@ -17,6 +17,8 @@ pub spec fn keeps_rules(event: Event, show: Show, clock_error: Duration) -> Bool
       and is_right_entry(outcome, show.calls.get(number - 1), config, event.at, clock_error)
     :waited_for(number) => show.nodes.get(index) is some(config)
       and is_right_wait(show.calls.get(number - 1), config, event.at, clock_error)
+    :asked(numbers) => show.nodes.get(index) is some(config)
+      and every number in numbers { is_right_request(show.calls.get(number - 1), config) }
     else => true
   }
 }
@@ -35,7 +37,7 @@ spec fn is_right_firing(
     and if clock_error <= config.margin { at < call.deadline }
 }
 
-// **No needless skip,** and no desk passes a cue of its own.
+// **No needless skip.** No desk passes a cue of its own, or skips another's before its deadline.
 pub spec fn is_right_entry(
   outcome: Outcome,
   line: Call?,
@@ -45,15 +47,23 @@ pub spec fn is_right_entry(
 ) -> Bool {
   match outcome {
     :passed => line is some(call) and not is_own(call, config)
-    :skipped_late | :skipped_missing =>
-      line is some(call) and call.deadline - at <= config.margin + clock_error
+    :skipped_late | :skipped_missing => line is some(call)
+      and call.deadline - at <= config.margin + clock_error
+      and (is_own(call, config) or call.deadline <= at)
     :fired | :in_doubt => true
   }
 }
 
-// **The show goes on.**
+// **The show goes on,** and a desk only waits for **its own cues.**
 spec fn is_right_wait(line: Call?, config: Config, until: Moment, clock_error: Duration) -> Bool {
-  line is some(call) and if clock_error <= config.margin { until <= call.deadline }
+  line is some(call)
+    and is_own(call, config)
+    and if clock_error <= config.margin { until <= call.deadline }
+}
+
+// A desk only asks for **its own cues.**
+spec fn is_right_request(line: Call?, config: Config) -> Bool {
+  line is some(call) and is_own(call, config)
 }
 
 pub spec fn is_own(call: Call, config: Config) -> Bool {
