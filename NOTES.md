@@ -1,9 +1,7 @@
 # Notes
 
 ## Open questions
-- **Does every node fire every cue?** The spec has one numbering and two kinds of node. Here a cue is for lighting, sound or both. Every node follows the whole numbering, and logs another department's cue as passed. A node that never gets a cue can't tell whose it was, so it logs a skip.
 - **May a cue be skipped just before its deadline?** A node whose clock may be wrong has to risk either that or playing late. Here it skips, by at most its margin plus its clock's error.
-- **Should a missing cue give way to a later one that will expire sooner?** Here it doesn't. The spec asks for number order and only skips expired cues, so the later cue waits, and may expire too. That's so even if the missing cue is the other department's: a lighting desk can lose a flash that it holds while it waits for the rain's sound. If bulletins named each cue's department, it could pass that cue at once, and wouldn't log the other department's live cues as skips.
 - **Should a node catch up in one save?** Here each log entry is one save, so a desk that was down for minutes can lose a new cue while it logs the ones that it missed. The manager likewise saves and calls each overdue cue before a new one. Saving a run of them together would avoid that.
 - **Do very large or long shows matter?** Every message lists every live cue, so cost grows with the square of the cues that are live at once. 20,000 take 11s, and with `--write 0s`, 10,000 take 2.4 GB. Every heartbeat is simulated too, so a year of show takes 36s. Shorter bulletins and skipping idle time would cut both, but would change what each seed gives.
 
@@ -15,10 +13,12 @@
 5. **No needless skip.** A node only skips a cue that may have expired.
 6. **The show goes on.** No node waits for a cue past its deadline.
 7. **Nothing goes unnoticed.** Once messages get through, every node's log accounts for every cue, including the last.
+8. **Its own cues.** No node asks or waits for a cue that's only for the other department, or skips one before its deadline. No node passes a cue of its own.
 
 ## Other rules
 - A cue's lifetime counts from its time on the sheet. If the manager is down then, it calls the cue when it's back, with the same deadline, even if that has passed.
-- A cue that a node has, but that's for the other department, is logged as passed even if it has expired.
+- A cue is for lighting, sound or both, and every node follows the whole numbering. A node logs the other department's cue as passed as soon as it's next, if it has the cue or its bulletin lists it, even if it has expired. With neither, the cue has expired and the node can't tell whose it was, so it logs a skip (missing).
+- A missing cue that's the node's own, or for both, holds up later ones until it expires, even if they expire first.
 - A desk is waiting for a cue if that's the next one to log, it has heard of it since it last started, and it isn't saving. The audit fails any such wait that goes past the deadline on the manager's clock, even if the cause is a clock that's slower than the margin allows.
 - Losses and crashes stop at the show's last deadline, and the run goes on until every log is complete. So even `--loss 100` ends, with every cue logged and none fired.
 - Half of the crashes are aimed at the moments just after a cue is called, and the rest fall anywhere in its lifetime. A node's clock gets a new error at each restart.

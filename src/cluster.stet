@@ -6,7 +6,7 @@ import ./faults { Dice }
 import ./history { Event, Happening, Machine }
 import ./node { Config }
 import ./protocol { Request, Update }
-import ./rules { is_right_entry, keeps_rules }
+import ./rules { is_own, is_right_entry, is_right_request, keeps_rules }
 import ./sheet { Call, curtain_up }
 import ./truth { is_true_update }
 
@@ -78,10 +78,18 @@ spec fn Cluster.will_wake(self, index: Size) -> Bool {
   }
 }
 
-// This machine has any timer that it needs, and no other desk has lost its own.
+// A desk that's waiting at all is waiting for a cue of its own, however bad its clock is.
+spec fn Cluster.awaits_own(self, index: Size) -> Bool {
+  if @desks.get(index) is some(each) and each.awaited_cue() is some(number) {
+    @show.calls.get(number - 1) is some(call) and is_own(call, each.config)
+  }
+}
+
+// This machine is only left with a proper wait, and no other desk's has been spoiled.
 spec fn Cluster.attends_to(self, machine: Machine, earlier: Cluster) -> Bool {
   every i in 0..@desks.size {
-    if machine == :desk(i) or earlier.will_wake(i) { @will_wake(i) }
+    (if machine == :desk(i) or earlier.will_wake(i) { @will_wake(i) })
+      and if machine == :desk(i) or earlier.awaits_own(i) { @awaits_own(i) }
   }
 }
 
@@ -104,7 +112,7 @@ pub fn perform(show: Show, take dice: Dice) -> Performance {
   cluster.run_booth()
   cluster.send_heartbeat()
   while cluster.agenda.advance() is some(task) {
-    invariant every i in 0..cluster.desks.size { cluster.will_wake(i) }
+    invariant every i in 0..cluster.desks.size { cluster.will_wake(i) and cluster.awaits_own(i) }
 
     cluster.handle(task)
   }
@@ -124,7 +132,8 @@ fn Cluster.handle(edit self, task: Task) {
     @will_wake(i) or (@timers.get(:desk(i)) is some(timer) and task == :resume(:desk(i), timer))
   }
 
-  claim every i in 0..@desks.size { @will_wake(i) }
+  proved require every i in 0..@desks.size { @awaits_own(i) }
+  claim every i in 0..@desks.size { @will_wake(i) and @awaits_own(i) }
 
   // These are all the ways that a desk's wait can end, so the audit sees how long each one lasted.
   if task is :update_arrives(index, _) | :resume(:desk(index), _) | :crash(:desk(index))
@@ -235,6 +244,10 @@ fn Cluster.run_desk(edit self, index: Size) {
       if i != index and (old self).will_wake(i) { @will_wake(i) }
     }
 
+    invariant every i in 0..@desks.size {
+      if i != index and (old self).awaits_own(i) { @awaits_own(i) }
+    }
+
     match action {
       :fire(cue) => @note(machine, :fired(cue))
       :ask(request) => @send_request(index, request)
@@ -279,6 +292,9 @@ fn Cluster.send_update(edit self, to: Size, update: Update) {
 }
 
 fn Cluster.send_request(edit self, from: Size, request: Request) {
+  proved require @show.nodes.get(from) is some(config)
+    and every number in request.missing { is_right_request(@show.calls.get(number - 1), config) }
+
   @note(:desk(from), :asked(request.missing))
   if not @transmit(:request_arrives(from, request)) { @note(:desk(from), :lost_request) }
 }

@@ -3,7 +3,7 @@
 import ./journal { Journal, Outcome, Record }
 import ./node { Action, Config, Node }
 import ./protocol { CueNumber, Update }
-import ./rules { is_own }
+import ./rules { is_own, is_right_request }
 import ./sheet { Call }
 import ./truth { is_true_bulletin, is_true_cue, is_true_update }
 
@@ -135,7 +135,7 @@ pub fn Desk.step(edit self, now: Moment) -> Action? {
       if (old self).follows(calls, show_time) {
         @follows(calls, show_time)
           and if result is some(action) {
-            is_right(action, @config, calls.get(@journal.outcomes.size), now, show_time)
+            is_right(action, @config, calls, @journal.outcomes.size, now, show_time)
           }
       }
     }
@@ -157,11 +157,12 @@ pub fn Desk.step(edit self, now: Moment) -> Action? {
 spec fn is_right(
   action: Action,
   config: Config,
-  next: Call?,
+  calls: [Call],
+  logged: Int,
   now: Moment,
   show_time: Moment,
 ) -> Bool {
-  call = next else return action is :listen | :save(:outcome(:fired | :in_doubt))
+  call = calls.get(logged) else return action is :listen | :save(:outcome(:fired | :in_doubt))
   is_clock_good = show_time - now <= config.margin
   match action {
     :fire(cue) => is_own(call, config)
@@ -169,9 +170,12 @@ spec fn is_right(
       and if is_clock_good { show_time < call.deadline }
     :save(:outcome(:passed)) => not is_own(call, config)
     :save(:outcome(:skipped_late | :skipped_missing)) =>
-      call.deadline <= show_time or call.deadline - now <= config.margin
-    :wait(pause) => if is_clock_good { show_time + pause <= call.deadline }
-    :save(_) | :ask(_) | :listen => true
+      call.deadline <= show_time or (is_own(call, config) and call.deadline - now <= config.margin)
+    :wait(pause) => is_own(call, config) and if is_clock_good { show_time + pause <= call.deadline }
+    :ask(request) => every number in request.missing {
+      is_right_request(calls.get(number - 1), config)
+    }
+    :save(_) | :listen => true
   }
 }
 

@@ -1,5 +1,5 @@
 import ./faults { Percent }
-import ./protocol { Bulletin, Cue, CueNumber, Expiry, Update }
+import ./protocol { Bulletin, Cue, CueNumber, Listing, Update }
 
 // Returns the time this long after the show starts.
 pub fn at(elapsed: Duration) -> Moment { Moment.epoch() + elapsed }
@@ -12,7 +12,11 @@ pub fn cue(number: CueNumber, deadline: Duration) -> Cue {
 pub fn update(live: [Cue], carrying: [Int] = []) -> Update {
   bulletin = Bulletin {
     latest: live.last()?.number else 0,
-    live: live.map(each => Expiry { number: each.number, deadline: each.deadline }),
+    live: live.map(each => Listing {
+      number: each.number,
+      target: each.target,
+      deadline: each.deadline,
+    }),
   }
 
   Update { bulletin, cues: live.filter(each => carrying.has(each.number)) }

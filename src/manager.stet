@@ -1,5 +1,5 @@
 // The rules of the stage manager's node, which numbers the cues and repeats them on request.
-import ./protocol { Bulletin, Cue, Expiry, Request, Target, Update }
+import ./protocol { Bulletin, Cue, Listing, Request, Target, Update }
 
 // All of this is saved. The manager keeps nothing about the other nodes, so it has nothing to
 // rebuild after a crash.
@@ -55,11 +55,17 @@ pub fn Manager.bulletin(self) -> Bulletin {
   // A node gives up on a cue that isn't listed, so every live one has to be.
   claim result.latest == @latest and result.live.size == @live.size
   claim every i, cue in @live {
-    result.live[i].number == cue.number and result.live[i].deadline == cue.deadline
+    result.live[i].number == cue.number
+      and result.live[i].target == cue.target
+      and result.live[i].deadline == cue.deadline
   }
 
   Bulletin {
     latest: @latest,
-    live: @live.map(cue => Expiry { number: cue.number, deadline: cue.deadline }),
+    live: @live.map(cue => Listing {
+      number: cue.number,
+      target: cue.target,
+      deadline: cue.deadline,
+    }),
   }
 }

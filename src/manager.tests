@@ -9,13 +9,13 @@ fn after_three_cues() -> Manager {
   manager
 }
 
-test "a broadcast has the next number, and the deadlines of the cues before it" {
+test "a broadcast has the next number, and lists the cues before it" {
   var manager = after_three_cues()
   update = manager.call(:sound, "rain", at(7s))
   expect update.cues == [Cue { number: 4, target: :sound, instruction: "rain", deadline: at(7s) }]
   expect update.bulletin.latest == 4
-  expect update.bulletin.deadline_of(2) == at(2s)
-  expect update.bulletin.deadline_of(5) is none
+  expect update.bulletin.listing_of(2) == Listing { number: 2, target: :sound, deadline: at(2s) }
+  expect update.bulletin.listing_of(5) is none
 }
 
 test "a cue is repaired up to its deadline, and not at it" {
@@ -26,7 +26,7 @@ test "a cue is repaired up to its deadline, and not at it" {
 
   manager.forget_expired(at(2s))
   expect manager.repair(request).cues.map(cue => cue.number) == [3]
-  expect manager.repair(request).bulletin.deadline_of(2) is none
+  expect manager.repair(request).bulletin.listing_of(2) is none
 }
 
 test "the numbering goes on after every cue has expired" {

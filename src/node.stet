@@ -1,7 +1,7 @@
 // The rules of a lighting or sound node. It's given messages and the time on its own clock, and
 // says what to do next, one action at a time, so that a crash can fall between any two.
 import ./journal { Journal, Outcome, Record }
-import ./protocol { Bulletin, Cue, CueNumber, Department, Request, Update, is_for }
+import ./protocol { Bulletin, Cue, CueNumber, Department, Request, Target, Update, is_for }
 
 pub type Margin = Duration where it >= 0s
 pub type RetryInterval = Duration where it > 0s
@@ -76,7 +76,20 @@ pub fn Node.step(edit self, now: Moment) -> Action {
   // Thunder never comes from the lighting desk, and the sound desk never passes it.
   claim if result is :fire(cue) { is_for(cue.target, @config.department) }
   claim if result is :save(:outcome(:passed)) {
-    (old @held).get(old @next) is some(cue) and not is_for(cue.target, @config.department)
+    (old self).next_target() is some(target) and not is_for(target, @config.department)
+  }
+
+  // **Its own cues** are the only ones that it asks for, waits for or knowingly skips.
+  claim if result is :ask(_) | :wait(_) | :save(:outcome(:skipped_late | :skipped_missing)) {
+    if (old self).next_target() is some(target) { is_for(target, @config.department) }
+  }
+
+  claim if result is :ask(request) {
+    every number in request.missing {
+      any listing in @bulletin.live {
+        listing.number == number and is_for(listing.target, @config.department)
+      }
+    }
   }
 
   // What's fired is the cue that was received, with the deadline that it came with.
@@ -139,7 +152,13 @@ pub fn Node.step(edit self, now: Moment) -> Action {
 // The deadline of the next cue, if the node has been told one.
 spec fn Node.next_deadline(self) -> Moment? {
   if @phase is :armed(cue) { return cue.deadline }
-  @held.get(@next)?.deadline else @bulletin.deadline_of(@next)
+  @held.get(@next)?.deadline else @bulletin.listing_of(@next)?.deadline
+}
+
+// Whose the next cue is, if the node has been told.
+spec fn Node.next_target(self) -> Target? {
+  if @phase is :armed(cue) { return cue.target }
+  @held.get(@next)?.target else @bulletin.listing_of(@next)?.target
 }
 
 fn Node.begin(edit self, cue: Cue, now: Moment) -> Action {
@@ -153,8 +172,9 @@ fn Node.begin(edit self, cue: Cue, now: Moment) -> Action {
 
 fn Node.chase_gap(edit self, now: Moment) -> Action {
   if @next > @bulletin.latest { return :listen }
-  deadline = @bulletin.deadline_of(@next) else return @settle(:skipped_missing)
-  time_left = @time_left(deadline, now)
+  listing = @bulletin.listing_of(@next) else return @settle(:skipped_missing)
+  if not is_for(listing.target, @config.department) { return @settle(:passed) }
+  time_left = @time_left(listing.deadline, now)
   if time_left <= 0s { return @settle(:skipped_missing) }
 
   until_retry = if @asked_at is some(asked_at) { @config.retry - (now - asked_at) } else { 0s }
@@ -168,11 +188,12 @@ fn Node.chase_gap(edit self, now: Moment) -> Action {
 fn Node.missing(self, now: Moment) -> List<CueNumber> {
   @bulletin.live
     .filter(
-      expiry => expiry.number >= @next
-        and not @held.has(expiry.number)
-        and @time_left(expiry.deadline, now) > 0s
+      listing => listing.number >= @next
+        and is_for(listing.target, @config.department)
+        and not @held.has(listing.number)
+        and @time_left(listing.deadline, now) > 0s
     )
-    .map(expiry => expiry.number)
+    .map(listing => listing.number)
 }
 
 fn Node.settle(edit self, outcome: Outcome) -> Action {

@@ -115,3 +115,19 @@ test "cues that the manager has forgotten are skipped, and a stale heartbeat cha
   skip: Action = :save(:outcome(:skipped_missing))
   expect node.run(2s) == [skip, skip] + firing(cue(3, 5s)) + [:listen]
 }
+
+fn thunder(number: CueNumber, deadline: Duration) -> Cue {
+  Cue { ..cue(number, deadline), target: :sound }
+}
+
+test "the other department's cue is passed from its listing alone, however little time it has" {
+  var node = node_with([update([thunder(1, 1s), cue(2, 5s)], carrying: [2])])
+  expect node.run(each(0s, 995ms, 2s))
+    == [:save(:outcome(:passed))] + firing(cue(2, 5s)) + [:listen]
+}
+
+test "a request leaves out the other department's cues" {
+  cues = [cue(1, 5s), thunder(2, 5s), Cue { ..cue(3, 5s), target: :lighting }]
+  var node = node_with([update(cues)])
+  expect node.run(0s) == [asking([1, 3]), :wait(100ms)]
+}

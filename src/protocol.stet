@@ -14,23 +14,22 @@ pub table is_for(target: Target, department: Department) -> Bool {
 // A cue has expired once the time reaches its deadline.
 pub data Cue { number: CueNumber, target: Target, instruction: Text, deadline: Moment }
 
-pub data Expiry { number: CueNumber, deadline: Moment }
+pub data Listing { number: CueNumber, target: Target, deadline: Moment }
 
 // What the manager had called when it sent a message. It tells a node which cues it has missed,
-// and how long each is worth waiting for, even if the manager is never heard from again.
+// whose they are and how long each is worth waiting for, even if the manager is never heard from
+// again.
 pub data Bulletin {
-  latest: Size = 0,         // Cues 1 to `latest` have been called.
-  live: List<Expiry> = [],  // Those that aren't listed here have expired.
+  latest: Size = 0,          // Cues 1 to `latest` have been called.
+  live: List<Listing> = [],  // Those that aren't listed here have expired.
 }
 
 // Returns none for a cue that had expired, or hadn't been called.
-pub fn Bulletin.deadline_of(self, number: Int) -> Moment? {
-  claim (result is none) == every expiry in @live { expiry.number != number }
-  claim if result is some(deadline) {
-    any expiry in @live { expiry.number == number and expiry.deadline == deadline }
-  }
+pub fn Bulletin.listing_of(self, number: Int) -> Listing? {
+  claim (result is none) == every listing in @live { listing.number != number }
+  claim if result is some(listing) { listing.number == number and @live.has(listing) }
 
-  @live.first_where(expiry => expiry.number == number)?.deadline
+  @live.first_where(listing => listing.number == number)
 }
 
 // All that the manager ever sends. A broadcast has one new cue, a repair has the cues that a node

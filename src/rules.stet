@@ -62,7 +62,7 @@ spec fn is_right_wait(line: Call?, config: Config, until: Moment, clock_error: D
 }
 
 // A desk only asks for **its own cues.**
-spec fn is_right_request(line: Call?, config: Config) -> Bool {
+pub spec fn is_right_request(line: Call?, config: Config) -> Bool {
   line is some(call) and is_own(call, config)
 }
 

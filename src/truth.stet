@@ -11,12 +11,17 @@ pub spec fn is_true_cue(cue: Cue, calls: [Call]) -> Bool {
     and cue.deadline == call.deadline
 }
 
-// It has the sheet's deadlines, and leaves out no cue that has been called and hasn't expired.
+// It has the sheet's departments and deadlines, and leaves out no cue that has been called and
+// hasn't expired.
 pub spec fn is_true_bulletin(bulletin: Bulletin, calls: [Call], show_time: Moment) -> Bool {
   bulletin.latest <= calls.size
-    and every expiry in bulletin.live { calls.get(expiry.number - 1)?.deadline == expiry.deadline }
+    and every listing in bulletin.live {
+      calls.get(listing.number - 1) is some(call)
+        and listing.target == call.target
+        and listing.deadline == call.deadline
+    }
     and every i in 0..bulletin.latest {
-      calls[i].deadline <= show_time or any expiry in bulletin.live { expiry.number == i + 1 }
+      calls[i].deadline <= show_time or any listing in bulletin.live { listing.number == i + 1 }
     }
 }
 
