@@ -237,3 +237,16 @@ test "a cue that expired before a desk heard of it is skipped, whoever it was fo
     """
   expect_report("0s 500ms sound Rain\n1s 500ms lighting Flash\n", first_cue_lost, expected)
 }
+
+test "a desk that has missed 99 cues catches up in time for the next" with scenarios {
+  chase = List.filled_by(100, i => "{i * 250}ms 200ms lighting Chase\n").join("")
+  expected = """
+    node        crashes  fired  passed  skipped (late)  skipped (missing)  in doubt
+    lighting-1        1      2       0               0                 99         0
+    """
+  expect_report(
+    "{chase}27.3s 500ms lighting Blackout\n",
+    "--sound 0 --loss 0 --delay 0s --crash 1 --downtime 1m --seed 1042 --summary",
+    expected,
+  )
+}
