@@ -76,3 +76,71 @@ test "a desk awaits a cue that it has heard of, unless it's saving or down" {
   desk.crash()
   expect desk.awaited_cue() is none
 }
+
+// Each way that a cue can stand with a sound desk whose clock shows 1s, and whose margin is 10ms.
+// `entry` is what the desk can log for it at once.
+table Standing     | target: protocol.Target | deadline: Duration | has_come: Bool | entry: Outcome? {
+  other_held       | :lighting               | 5s                 | true           | :passed
+  other_lost       | :lighting               | 5s                 | false          | :passed
+  other_expired    | :lighting               | 1s                 | true           | :passed
+  too_late         | :sound                  | 1010ms             | true           | :skipped_late
+  lost_too_long    | :both                   | 1010ms             | false          | :skipped_missing
+  no_longer_listed | :lighting               | 0s                 | false          | :skipped_missing
+  playable         | :sound                  | 1010001us          | true           | none
+  worth_a_wait     | :both                   | 1010001us          | false          | none
+}
+
+type Dismissible = Standing where it.entry is not none
+
+// The desk also holds one more cue, which it can fire.
+fn desk_facing(standings: [Standing]) -> Desk {
+  var live = List<protocol.Cue>(), carrying = List<Int>()
+  for i, standing in standings + [Standing.playable] {
+    if standing is :no_longer_listed { continue }
+    live.push(protocol.Cue { ..cue(i + 1, standing.deadline), target: standing.target })
+    if standing.has_come { carrying.push(i + 1) }
+  }
+
+  var desk = Desk(Config { department: :sound, margin: 10ms, retry: 100ms })
+  desk.receive(update(live, carrying))
+  desk
+}
+
+fn Desk.save_once(edit self, elapsed: Duration) {
+  _ = @step(at(elapsed))
+  _ = @finish_write()
+}
+
+fn entries(run: [Standing]) -> List<Outcome> { run.filter_map(standing => standing.entry) }
+
+test "one save logs all the cues before the first that a desk would fire or wait for" (
+  run: List<Dismissible>,
+  rest: List<Standing>,
+) {
+  var desk = desk_facing(run.map(standing => standing) + [each(:playable, :worth_a_wait)] + rest)
+  desk.save_once(1s)
+  expect desk.journal.outcomes == entries(run)
+}
+
+test "a cue that expires while its intent is saved shares a save with the run after it" (
+  run: List<Dismissible>,
+) {
+  var desk = desk_facing([Standing.too_late] + run)
+  desk.save_once(999ms)
+  expect desk.journal.has_intent
+
+  desk.save_once(1s)
+  expect desk.journal.outcomes == [Outcome.skipped_late] + entries(run)
+  expect not desk.journal.has_intent
+}
+
+test "a crash leaves all of a run or none of it, and no doubt" (run: List<Dismissible>) {
+  has_landed = each(false, true)
+  var desk = desk_facing([Standing.other_lost] + run)
+  _ = desk.step(at(1s))
+  if has_landed { _ = desk.finish_write() }
+  desk.crash()
+  desk.restart()
+  desk.save_once(1s)
+  expect desk.journal.outcomes == if has_landed { [Outcome.passed] + entries(run) } else { [] }
+}
