@@ -2,23 +2,25 @@
 
 ## Open questions
 - **May a cue be skipped just before its deadline?** A node whose clock may be wrong has to risk either that or playing late. Here it skips, by at most its margin plus its clock's error.
-- **Should a node catch up in one save?** Here each log entry is one save, so a desk that was down for minutes can lose a new cue while it logs the ones that it missed. The manager likewise saves and calls each overdue cue before a new one. Saving a run of them together would avoid that.
 - **Do very large or long shows matter?** Every message lists every live cue, so cost grows with the square of the cues that are live at once. 20,000 take 11s, and with `--write 0s`, 10,000 take 2.4 GB. Every heartbeat is simulated too, so a year of show takes 36s. Shorter bulletins and skipping idle time would cut both, but would change what each seed gives.
 
 ## Rules that must always hold
 1. **Never twice.** No node fires a cue twice, even across a restart.
 2. **In order.** A node fires and logs cues in number order.
 3. **Never late.** No cue plays at or after its deadline, as long as the clocks are within the margin.
-4. **The log is true.** A cue that's logged as fired went off, and one that's logged as skipped or passed didn't. Only a crash leaves one in doubt, and no entry ever changes.
+4. **The log is true.** A cue that's logged as fired went off, and one that's logged as skipped or passed didn't. Only a crash leaves one in doubt, and only one that the node had begun to fire. No entry ever changes.
 5. **No needless skip.** A node only skips a cue that may have expired.
 6. **The show goes on.** No node waits for a cue past its deadline.
 7. **Nothing goes unnoticed.** Once messages get through, every node's log accounts for every cue, including the last.
 8. **Its own cues.** No node asks or waits for a cue that's only for the other department, or skips one before its deadline. No node passes a cue of its own.
+9. **One save for a run.** A run of cues that a node can already skip or pass holds up its next cue by one save at most, however long the run is.
 
 ## Other rules
 - A cue's lifetime counts from its time on the sheet. If the manager is down then, it calls the cue when it's back, with the same deadline, even if that has passed.
 - A cue is for lighting, sound or both, and every node follows the whole numbering. A node logs the other department's cue as passed as soon as it's next, if it has the cue or its bulletin lists it, even if it has expired. With neither, the cue has expired and the node can't tell whose it was, so it logs a skip (missing).
 - A missing cue that's the node's own, or for both, holds up later ones until it expires, even if they expire first.
+- A run stops at the first cue that the node would fire or must still wait for, and no cue is skipped sooner to join one. A cue that expires while its intent is being saved starts a run. A firing's outcome and a doubt each have a save of their own.
+- A save takes as long whatever it holds, and a crash leaves all of it or none.
 - A desk is waiting for a cue if that's the next one to log, it has heard of it since it last started, and it isn't saving. The audit fails any such wait that goes past the deadline on the manager's clock, even if the cause is a clock that's slower than the margin allows.
 - Losses and crashes stop at the show's last deadline, and the run goes on until every log is complete. So even `--loss 100` ends, with every cue logged and none fired.
 - Half of the crashes are aimed at the moments just after a cue is called, and the rest fall anywhere in its lifetime. A node's clock gets a new error at each restart.

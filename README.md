@@ -26,6 +26,7 @@ A cue sheet has a line for each cue, in time order, such as `2.2s 800ms sound Th
 - **Calling.** The manager numbers a cue and saves it, and only then broadcasts it.
 - **Gaps.** Every message from the manager has a *bulletin*: its latest number, and the department and deadline of each cue that hasn't expired. A node asks the manager for all the cues of its own that it lacks, and repeats that every `--retry`. Even if the manager is down, it can pass the other department's cue without ever getting it, and skip its own on time. Messages grow with the number of cues that are live at once.
 - **A lost final cue** is noticed from the bulletin that the manager sends every `--heartbeat`.
+- **Catching up.** A node logs a whole run of cues that it can skip or pass in one save.
 - **Crashes.** A node saves its intent, fires, and saves the outcome. If it restarts and finds an intent with no outcome, it logs the cue as *in doubt* and moves on. A save is assumed to land whole or not at all.
 - **Clocks.** Deadlines are on the manager's clock. Other clocks are assumed to be within `--margin` of it, and may jump. A node only fires with more than the margin to spare, and checks that again after saving its intent. Firing itself is assumed to take no time.
 
@@ -63,4 +64,4 @@ The proofs stop at the assumptions under "How it works". Those about firings, lo
 - That no cue is called before its time on the sheet.
 - The options' defaults, `--seed` and `--cues`, the cue sheet's reader, the report and the audit itself. These are tested by examples.
 
-Every run is also audited against the cue sheet, for all eight rules in NOTES.md.
+Every run is also audited against the cue sheet, for the first eight rules in NOTES.md.

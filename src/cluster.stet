@@ -43,14 +43,16 @@ type Cluster {
   claim @desks.size == @show.nodes.size and every i, each in @desks {
     each.config == @show.nodes[i]
       and each.follows(@show.calls, @agenda.now)
-      and if each.writing is some(:outcome(outcome)) {
-        is_right_entry(
-          outcome,
-          @show.calls.get(each.journal.outcomes.size),
-          each.config,
-          @agenda.now,
-          @dice.faults.max_clock_error,
-        )
+      and if each.writing is some(:outcomes(outcomes)) {
+        every k, outcome in outcomes {
+          is_right_entry(
+            outcome,
+            @show.calls.get(each.journal.outcomes.size + k),
+            each.config,
+            @agenda.now,
+            @dice.faults.max_clock_error,
+          )
+        }
       }
   }
   claim every offset in @clock_offsets { offset.abs() <= @dice.faults.max_clock_error }
@@ -218,8 +220,11 @@ fn Cluster.finish_write(edit self, machine: Machine) -> Update? {
       for cue in update.cues { @note(machine, :called(cue)) }
       return update
     }
-    :desk(index) => if @desks[index].finish_write() is some(:outcome(outcome)) {
-      @note(machine, :logged(@desks[index].journal.outcomes.size, outcome))
+    :desk(index) => {
+      first = @desks[index].journal.next_number()
+      if @desks[index].finish_write() is some(:outcomes(outcomes)) {
+        for i, outcome in outcomes { @note(machine, :logged(first + i, outcome)) }
+      }
     }
   }
 

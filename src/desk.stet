@@ -49,18 +49,20 @@ spec fn is_true(outcome: Outcome, went_off: Bool) -> Bool {
 // Counts the doubts in the journal, and one that's bound to be added.
 spec fn doubts(saved: Journal, memory: Node?, writing: Record?) -> Int {
   is_unsure = if memory is some(running) { running.phase is :unsure } else { saved.has_intent }
-  coming = if is_unsure or writing is some(:outcome(:in_doubt)) { 1 } else { 0 }
-  saved.outcomes.count(outcome => outcome is :in_doubt) + coming
+  coming = if writing is some(:outcomes(outcomes)) { count_doubts(outcomes) } else { 0 }
+  count_doubts(saved.outcomes) + coming + if is_unsure { 1 } else { 0 }
 }
+
+spec fn count_doubts(outcomes: [Outcome]) -> Int { outcomes.count(outcome => outcome is :in_doubt) }
 
 // What the node believes about its next cue matches the disk and the stage.
 spec fn is_in_step(running: Node, writing: Record?, saved: Journal, went_off: Bool) -> Bool {
   match writing {
     some(:intent) =>
       running.next == saved.next_number() and running.phase is :armed(_) and not went_off
-    some(:outcome(outcome)) => running.next == saved.next_number() + 1
+    some(:outcomes(outcomes)) => running.next == saved.next_number() + outcomes.size
       and running.phase is :ready
-      and is_true(outcome, went_off)
+      and every i, outcome in outcomes { is_true(outcome, i == 0 and went_off) }
     none => running.next == saved.next_number() and match running.phase {
       :ready => not saved.has_intent
       :armed(_) => saved.has_intent and not went_off
@@ -153,7 +155,7 @@ pub fn Desk.step(edit self, now: Moment) -> Action? {
   action
 }
 
-// Judges an action by the sheet's line for the next cue, and not by what the node was told.
+// Judges an action by the sheet, and not by what the node was told.
 spec fn is_right(
   action: Action,
   config: Config,
@@ -162,20 +164,38 @@ spec fn is_right(
   now: Moment,
   show_time: Moment,
 ) -> Bool {
-  call = calls.get(logged) else return action is :listen | :save(:outcome(:fired | :in_doubt))
   is_clock_good = show_time - now <= config.margin
   match action {
-    :fire(cue) => is_own(call, config)
+    :fire(cue) => calls.get(logged) is some(call)
+      and is_own(call, config)
       and cue.instruction == call.instruction
       and if is_clock_good { show_time < call.deadline }
-    :save(:outcome(:passed)) => not is_own(call, config)
-    :save(:outcome(:skipped_late | :skipped_missing)) =>
-      call.deadline <= show_time or (is_own(call, config) and call.deadline - now <= config.margin)
-    :wait(pause) => is_own(call, config) and if is_clock_good { show_time + pause <= call.deadline }
-    :ask(request) => every number in request.missing {
-      is_right_request(calls.get(number - 1), config)
+    :save(:outcomes(outcomes)) => every i, outcome in outcomes {
+      is_right_outcome(outcome, config, calls.get(logged + i), now, show_time)
     }
-    :save(_) | :listen => true
+    :wait(pause) => calls.get(logged) is some(call)
+      and is_own(call, config)
+      and if is_clock_good { show_time + pause <= call.deadline }
+    :ask(request) => logged < calls.size
+      and every number in request.missing { is_right_request(calls.get(number - 1), config) }
+    :save(:intent) => logged < calls.size
+    :listen => true
+  }
+}
+
+spec fn is_right_outcome(
+  outcome: Outcome,
+  config: Config,
+  line: Call?,
+  now: Moment,
+  show_time: Moment,
+) -> Bool {
+  match outcome {
+    :passed => line is some(call) and not is_own(call, config)
+    :skipped_late | :skipped_missing => line is some(call)
+      and (call.deadline <= show_time
+        or (is_own(call, config) and call.deadline - now <= config.margin))
+    :fired | :in_doubt => true
   }
 }
 

@@ -67,7 +67,7 @@ test "a desk awaits a cue that it has heard of, unless it's saving or down" {
 
   desk.receive(update([cue(1, 1s), cue(2, 2s)]))
   expect desk.awaited_cue() == 1
-  expect desk.step(at(1s)) == :save(:outcome(:skipped_missing))
+  expect desk.step(at(1s)) == :save(:outcomes([:skipped_missing]))
   expect desk.awaited_cue() is none
 
   _ = desk.finish_write()

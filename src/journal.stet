@@ -7,8 +7,12 @@ pub type Outcome =
   | skipped_missing  // Its time ran out while the node didn't have it.
   | in_doubt         // The node crashed after its intent, and can't tell whether the cue went off.
 
-// A record is about the first cue that has no outcome, so the log can't have a gap or a repeat.
-pub type Record = intent | outcome(Outcome)
+// The outcomes of one or more cues in a row.
+pub type Outcomes = List<Outcome> where it.size > 0
+
+// What one save adds. It starts at the first cue that has no outcome, so the log can't have a gap
+// or a repeat.
+pub type Record = intent | outcomes(Outcomes)
 
 pub type Journal {
   pub readonly outcomes: List<Outcome> = [],  // Cue 1's comes first.
@@ -22,8 +26,8 @@ pub fn Journal.next_number(self) -> Int { @outcomes.size + 1 }
 pub fn Journal.append(edit self, record: Record) {
   match record {
     :intent => @has_intent = true
-    :outcome(outcome) => {
-      @outcomes.push(outcome)
+    :outcomes(outcomes) => {
+      @outcomes.extend(outcomes)
       @has_intent = false
     }
   }

@@ -1,6 +1,6 @@
 // The rules of a lighting or sound node. It's given messages and the time on its own clock, and
 // says what to do next, one action at a time, so that a crash can fall between any two.
-import ./journal { Journal, Outcome, Record }
+import ./journal { Journal, Outcome, Outcomes, Record }
 import ./protocol { Bulletin, Cue, CueNumber, Department, Request, Target, Update, is_for }
 
 pub type Margin = Duration where it >= 0s
@@ -73,17 +73,9 @@ pub fn Node.step(edit self, now: Moment) -> Action {
     }
   }
 
-  // Thunder never comes from the lighting desk, and the sound desk never passes it.
+  // **Its own cues** are the only ones that it fires, asks for or waits for.
   claim if result is :fire(cue) { is_for(cue.target, @config.department) }
-  claim if result is :save(:outcome(:passed)) {
-    (old self).next_target() is some(target) and not is_for(target, @config.department)
-  }
-
-  // **Its own cues** are the only ones that it asks for, waits for or knowingly skips.
-  claim if result is :ask(_) | :wait(_) | :save(:outcome(:skipped_late | :skipped_missing)) {
-    if (old self).next_target() is some(target) { is_for(target, @config.department) }
-  }
-
+  claim if result is :save(:intent) | :ask(_) | :wait(_) { (old self).may_yet_fire(@next, now) }
   claim if result is :ask(request) {
     every number in request.missing {
       any listing in @bulletin.live {
@@ -100,28 +92,29 @@ pub fn Node.step(edit self, now: Moment) -> Action {
   claim if result is :fire(cue) { old @phase == :armed(cue) }
 
   // A doubt is about the cue that a crash cut short, and about no other.
-  claim (result is :save(:outcome(:in_doubt))) == (old @phase is :unsure)
+  claim (result == :save(:outcomes([:in_doubt]))) == (old @phase is :unsure)
+  claim (result == :save(:outcomes([:fired]))) == (old @phase is :fired)
   claim @phase is not :unsure
 
-  // **No needless skip.** A cue is only skipped within the margin of its deadline or after it, or
-  // when the manager has called it and no longer lists it.
-  claim if result is :save(:outcome(:skipped_late | :skipped_missing)) {
-    if (old self).next_deadline() is some(deadline) {
-      deadline - now <= @config.margin
-    } else {
-      old @next <= @bulletin.latest
-    }
+  // Each skip or pass has its own reason, whichever others it's saved with.
+  claim if result is :save(:outcomes(run)) and old @phase is :ready | :armed(_) {
+    every i, outcome in run { (old self).may_dismiss(old @next + i, outcome, now) }
+  }
+
+  // **One save** takes the node to a cue that it may yet fire, or past all that it has heard of.
+  claim if result is :save(:outcomes(_)) and old @phase is :ready | :armed(_) {
+    @next > @bulletin.latest or @may_yet_fire(@next, now)
   }
 
   // **The show goes on.** The node only rests when it has logged every cue that it has heard of.
   // It only waits for a cue that it doesn't have, and never past that cue's deadline.
   claim if result is :listen { @next > @bulletin.latest }
   claim if result is :ask(_) | :wait(_) {
-    not @held.has(@next) and @next_deadline() is some(deadline) and now < deadline
+    not @held.has(@next) and @deadline_of(@next) is some(deadline) and now < deadline
   }
 
   claim if result is :wait(pause) {
-    @next_deadline() is some(deadline) and 0s < pause <= deadline - now - @config.margin
+    @deadline_of(@next) is some(deadline) and 0s < pause <= deadline - now - @config.margin
   }
 
   // It can't get out of a wait, or into a skip, by forgetting what it has been sent.
@@ -137,48 +130,86 @@ pub fn Node.step(edit self, now: Moment) -> Action {
   }
 
   match copy @phase {
-    :ready => if @held.get(@next) is some(cue) { @begin(cue, now) } else { @chase_gap(now) }
+    :ready => {
+      run = @run_from(@next, now)
+      if not run.is_empty() { return @settle(run) }
+      cue = @held.get(@next) else return @chase_gap(now)
+      @phase = :armed(cue)
+      :save(:intent)
+    }
     :armed(cue) => {
       // Saving the intent took time, so the earlier check of the deadline no longer counts.
-      if @time_left(cue.deadline, now) <= 0s { return @settle(:skipped_late) }
+      if @time_left(cue.deadline, now) <= 0s {
+        return @settle([Outcome.skipped_late] + @run_from(@next + 1, now))
+      }
+
       @phase = :fired
       :fire(cue)
     }
-    :fired => @settle(:fired)
-    :unsure => @settle(:in_doubt)
+    :fired => @settle([:fired])
+    :unsure => @settle([:in_doubt])
   }
 }
 
-// The deadline of the next cue, if the node has been told one.
-spec fn Node.next_deadline(self) -> Moment? {
-  if @phase is :armed(cue) { return cue.deadline }
-  @held.get(@next)?.deadline else @bulletin.listing_of(@next)?.deadline
+// A cue's deadline, if the node has been told it.
+spec fn Node.deadline_of(self, number: Int) -> Moment? {
+  if @phase is :armed(cue) and cue.number == number { return cue.deadline }
+  @held.get(number)?.deadline else @bulletin.listing_of(number)?.deadline
 }
 
-// Whose the next cue is, if the node has been told.
-spec fn Node.next_target(self) -> Target? {
-  if @phase is :armed(cue) { return cue.target }
-  @held.get(@next)?.target else @bulletin.listing_of(@next)?.target
+// Whose a cue is, if the node has been told.
+spec fn Node.target_of(self, number: Int) -> Target? {
+  if @phase is :armed(cue) and cue.number == number { return cue.target }
+  @held.get(number)?.target else @bulletin.listing_of(number)?.target
 }
 
-fn Node.begin(edit self, cue: Cue, now: Moment) -> Action {
-  proved require cue.number == @next
+// Whether the node knows that a cue is its own, and is sure that it hasn't expired.
+spec fn Node.may_yet_fire(self, number: Int, now: Moment) -> Bool {
+  @target_of(number) is some(target)
+    and is_for(target, @config.department)
+    and @deadline_of(number) is some(deadline)
+    and deadline - now > @config.margin
+}
 
-  if not is_for(cue.target, @config.department) { return @settle(:passed) }
-  if @time_left(cue.deadline, now) <= 0s { return @settle(:skipped_late) }
-  @phase = :armed(cue)
-  :save(:intent)
+// **No needless skip.** A node only skips a cue of its own within the margin of its deadline or
+// after it, or one that the manager has called and no longer lists. It only passes the other
+// department's.
+spec fn Node.may_dismiss(self, number: Int, outcome: Outcome, now: Moment) -> Bool {
+  target = @target_of(number) else return outcome is :skipped_missing and number <= @bulletin.latest
+  if not is_for(target, @config.department) { return outcome is :passed }
+  outcome is :skipped_late | :skipped_missing
+    and @deadline_of(number) is some(deadline)
+    and deadline - now <= @config.margin
+}
+
+// Returns the skips and passes from this cue on, up to one that has to be fired or waited for.
+fn Node.run_from(self, first: CueNumber, now: Moment) -> List<Outcome> {
+  var run = List<Outcome>()
+  while @dismissal(first + run.size, now) is some(outcome) { run.push(outcome) }
+  run
+}
+
+// Returns a cue's outcome if the node can already skip or pass it.
+fn Node.dismissal(self, number: Int, now: Moment) -> Outcome? {
+  if @held.get(number) is some(cue) {
+    if not is_for(cue.target, @config.department) { return :passed }
+    return if @time_left(cue.deadline, now) <= 0s { :skipped_late } else { none }
+  }
+
+  if number > @bulletin.latest { return none }
+  listing = @bulletin.listing_of(number) else return :skipped_missing
+  if not is_for(listing.target, @config.department) { return :passed }
+  if @time_left(listing.deadline, now) <= 0s { :skipped_missing } else { none }
 }
 
 fn Node.chase_gap(edit self, now: Moment) -> Action {
   if @next > @bulletin.latest { return :listen }
-  listing = @bulletin.listing_of(@next) else return @settle(:skipped_missing)
-  if not is_for(listing.target, @config.department) { return @settle(:passed) }
-  time_left = @time_left(listing.deadline, now)
-  if time_left <= 0s { return @settle(:skipped_missing) }
+  listing = @bulletin.listing_of(@next) else panic("a cue that isn't listed is skipped at once")
 
   until_retry = if @asked_at is some(asked_at) { @config.retry - (now - asked_at) } else { 0s }
-  if until_retry > 0s { return :wait(min(until_retry, time_left)) }
+  if until_retry > 0s {
+    return :wait(min(until_retry, @time_left(listing.deadline, now)))
+  }
 
   @asked_at = now
   :ask(Request { missing: @missing(now) })
@@ -196,12 +227,12 @@ fn Node.missing(self, now: Moment) -> List<CueNumber> {
     .map(listing => listing.number)
 }
 
-fn Node.settle(edit self, outcome: Outcome) -> Action {
-  _ = @held.swap_remove(@next)
-  @next += 1
+fn Node.settle(edit self, take outcomes: Outcomes) -> Action {
+  for number in @next..@next + outcomes.size { _ = @held.swap_remove(number) }
+  @next += outcomes.size
   @phase = :ready
   @asked_at = none
-  :save(:outcome(outcome))
+  :save(:outcomes(outcomes))
 }
 
 // Returns how much longer the node can be sure that a deadline hasn't come.

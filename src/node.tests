@@ -18,7 +18,7 @@ fn Node.run(edit self, elapsed: Duration) -> List<Action> {
   }
 }
 
-fn firing(fired: Cue) -> List<Action> { [:save(:intent), :fire(fired), :save(:outcome(:fired))] }
+fn firing(fired: Cue) -> List<Action> { [:save(:intent), :fire(fired), :save(:outcomes([:fired]))] }
 
 test "a cue is fired between its intent and its outcome, and a repeat is ignored" {
   broadcast = update([cue(1, 1s)], carrying: [1])
@@ -38,20 +38,20 @@ test "cues that arrive out of order are fired in order" {
 
 test "the other department's cue is passed" {
   var node = node_with([update([Cue { ..cue(1, 1s), target: :sound }], carrying: [1])])
-  expect node.run(0s) == [:save(:outcome(:passed)), :listen]
+  expect node.run(0s) == [:save(:outcomes([:passed])), :listen]
 }
 
 test "a cue is skipped from one margin before its deadline" {
   broadcast = update([cue(1, 1s)], carrying: [1])
   var early = node_with([broadcast]), late = node_with([broadcast])
   expect early.run(990ms - 1us) == firing(cue(1, 1s)) + [:listen]
-  expect late.run(990ms) == [:save(:outcome(:skipped_late)), :listen]
+  expect late.run(990ms) == [:save(:outcomes([:skipped_late])), :listen]
 }
 
 test "a cue that expires while its intent is being saved is skipped" {
   var node = node_with([update([cue(1, 1s)], carrying: [1])])
   expect node.step(at(0s)) == :save(:intent)
-  expect node.run(990ms) == [:save(:outcome(:skipped_late)), :listen]
+  expect node.run(990ms) == [:save(:outcomes([:skipped_late])), :listen]
 }
 
 test "after a crash, an intent with no outcome becomes a doubt, and the node moves on" {
@@ -59,7 +59,7 @@ test "after a crash, an intent with no outcome becomes a doubt, and the node mov
   saved.append(:intent)
   var node = Node.start(lighting, saved)
   node.receive(update([cue(1, 1s), cue(2, 1s)], carrying: [1, 2]))
-  expect node.step(at(0s)) == :save(:outcome(:in_doubt))
+  expect node.step(at(0s)) == :save(:outcomes([:in_doubt]))
   expect node.run(0s) == firing(cue(2, 1s)) + [:listen]
 }
 
@@ -98,7 +98,7 @@ test "with the manager silent, a missing cue is skipped on time, and the next on
   cues = [cue(1, 1h), cue(2, 1s), cue(3, 2s)]
   var node = node_with([update(cues, carrying: [1, 3])])
   expect node.run(950ms) == firing(cues[0]) + [asking([2]), :wait(40ms)]
-  expect node.run(990ms) == [:save(:outcome(:skipped_missing))] + firing(cues[2]) + [:listen]
+  expect node.run(990ms) == [:save(:outcomes([:skipped_missing]))] + firing(cues[2]) + [:listen]
 }
 
 test "a cue can expire while it waits behind a gap" {
@@ -107,13 +107,13 @@ test "a cue can expire while it waits behind a gap" {
   expect node.run(2s) == [asking([1]), :wait(100ms)]
 
   node.receive(update(cues, carrying: [1]))
-  expect node.run(2s) == firing(cues[0]) + [:save(:outcome(:skipped_late)), :listen]
+  expect node.run(2s) == firing(cues[0]) + [:save(:outcomes([:skipped_late])), :listen]
 }
 
 test "cues that the manager has forgotten are skipped, and a stale heartbeat changes nothing" {
   var node = node_with([update([cue(3, 5s)], carrying: [3]), update([cue(1, 1s)])])
-  skip: Action = :save(:outcome(:skipped_missing))
-  expect node.run(2s) == [skip, skip] + firing(cue(3, 5s)) + [:listen]
+  skips: Action = :save(:outcomes([:skipped_missing, :skipped_missing]))
+  expect node.run(2s) == [skips] + firing(cue(3, 5s)) + [:listen]
 }
 
 fn thunder(number: CueNumber, deadline: Duration) -> Cue {
@@ -123,7 +123,7 @@ fn thunder(number: CueNumber, deadline: Duration) -> Cue {
 test "the other department's cue is passed from its listing alone, however little time it has" {
   var node = node_with([update([thunder(1, 1s), cue(2, 5s)], carrying: [2])])
   expect node.run(each(0s, 995ms, 2s))
-    == [:save(:outcome(:passed))] + firing(cue(2, 5s)) + [:listen]
+    == [:save(:outcomes([:passed]))] + firing(cue(2, 5s)) + [:listen]
 }
 
 test "a request leaves out the other department's cues" {
