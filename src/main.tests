@@ -250,3 +250,39 @@ test "a desk that has missed 99 cues catches up in time for the next" with scena
     expected,
   )
 }
+
+test "a burst of the other department's cues doesn't cost the cue after it" with scenarios {
+  layers = "0s 10s sound Layer\n".repeat(100)
+  expected = """
+    node        crashes  fired  passed  skipped (late)  skipped (missing)  in doubt
+    lighting-1        0      1     100               0                  0         0
+    """
+  expect_report(
+    "{layers}0s 500ms lighting Flash\n",
+    "--sound 0 --loss 0 --delay 0s --crash 0 --summary",
+    expected,
+  )
+}
+
+test "each desk fires its own part of a burst, and passes the rest" with scenarios {
+  burst = """
+    0s 1s sound Wind
+    0s 1s sound Rain
+    0s 1s lighting Flash
+    0s 1s sound Thunder
+    0s 1s both Wreck
+    """
+  expected = """
+    cue  instruction  lighting-1  sound-1
+      1  Wind         passed      fired
+      2  Rain         passed      fired
+      3  Flash        fired       passed
+      4  Thunder      passed      fired
+      5  Wreck        fired       fired
+
+    node        crashes  fired  passed  skipped (late)  skipped (missing)  in doubt
+    lighting-1        0      2       3               0                  0         0
+    sound-1           0      4       1               0                  0         0
+    """
+  expect_report(burst, "--loss 0 --delay 0s --crash 0", expected)
+}
