@@ -68,6 +68,54 @@ test "a desk settles a gap by the deadline, with no heartbeat to wake it" (seed:
   }
 }
 
+type Pause = Int where 0 <= it <= 15  // In milliseconds, so that cues often fall due during a save.
+
+fn show_with_pauses(pauses: [Pause]) -> Show {
+  var calls = List<Call>(), now = at(0s)
+  for pause in pauses {
+    now += pause * 1ms
+    calls.push(Call { at: now, deadline: now + 100ms, target: :both, instruction: "go" })
+  }
+
+  show_of(calls)
+}
+
+// A cue may have to wait for a save that's under way, and then for its own.
+test "the manager calls each cue in order, within two saves of its time or of a restart" (
+  pauses: List<Pause>,
+  seed: u64,
+) {
+  show = show_with_pauses(pauses)
+  trouble = Faults { crash: each(0, 30), max_write: 20ms, max_downtime: 200ms }
+  var called = 0, up_since = at(0s)
+  for event in perform(show, Dice(trouble, random.new(seed))).history {
+    if event.machine is :booth and event.what is :restarted { up_since = event.at }
+    :called(next) = event.what else continue
+    due = show.calls[called].at
+    called += 1
+    expect next.number == called
+    expect due <= event.at <= max(due, up_since) + trouble.max_write * 2
+  }
+
+  expect called == show.calls.size
+}
+
+// The three saves are the manager's, the run's and the intent's.
+test "a cue behind any burst that a desk needn't fire plays within three saves" (
+  ahead: List<(protocol.Target, Bool)>,
+  seed: u64,
+) {
+  last = Call { at: at(1s), deadline: at(1s + 60ms + 1us), target: :lighting, instruction: "go" }
+  burst = ahead.map(((target, is_long)) => Call {
+    ..last,
+    target,
+    deadline: if target is :sound and is_long { at(10s) } else { at(1s) },
+  })
+
+  performance = perform(show_of(burst + [last]), Dice(Faults { max_write: 20ms }, random.new(seed)))
+  expect performance.desks[0].played == [ahead.size + 1]
+}
+
 // Returns a cluster with nothing on its agenda, so that a test can decide what happens.
 fn idle_cluster(show: Show, trouble: Faults) -> Cluster {
   Cluster {
