@@ -17,6 +17,7 @@
 
 ## Other rules
 - A cue's lifetime counts from its time on the sheet. If the manager is down then, it calls the cue when it's back, with the same deadline, even if that has passed.
+- The manager saves all the cues that are due in one save, including any that fell due during its last save or while it was down. It then calls them in number order, in one message, so a desk gets or misses them together.
 - A cue is for lighting, sound or both, and every node follows the whole numbering. A node logs the other department's cue as passed as soon as it's next, if it has the cue or its bulletin lists it, even if it has expired. With neither, the cue has expired and the node can't tell whose it was, so it logs a skip (missing).
 - A missing cue that's the node's own, or for both, holds up later ones until it expires, even if they expire first.
 - A run stops at the first cue that the node would fire or must still wait for, and no cue is skipped sooner to join one. A cue that expires while its intent is being saved starts a run. A firing's outcome and a doubt each have a save of their own.

@@ -23,7 +23,7 @@ A cue sheet has a line for each cue, in time order, such as `2.2s 800ms sound Th
 
 ## How it works
 
-- **Calling.** The manager numbers a cue and saves it, and only then broadcasts it.
+- **Calling.** The manager numbers all the cues that are due and saves them together, and only then broadcasts them.
 - **Gaps.** Every message from the manager has a *bulletin*: its latest number, and the department and deadline of each cue that hasn't expired. A node asks the manager for all the cues of its own that it lacks, and repeats that every `--retry`. Even if the manager is down, it can pass the other department's cue without ever getting it, and skip its own on time. Messages grow with the number of cues that are live at once.
 - **A lost final cue** is noticed from the bulletin that the manager sends every `--heartbeat`.
 - **Catching up.** A node logs a whole run of cues that it can skip or pass in one save.

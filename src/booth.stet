@@ -4,7 +4,7 @@ import ./protocol { Request, Update }
 import ./sheet { Call }
 import ./truth { is_true_cue, is_true_update }
 
-// A new cue on its way to the disk. No message mentions it until it gets there.
+// New cues on their way to the disk. No message mentions them until they get there.
 type Draft { manager: Manager, broadcast: Update }
 
 pub type Booth {
@@ -16,13 +16,13 @@ pub type Booth {
   claim every method { @saved.latest >= old @saved.latest }
   claim if @memory is some(running) { running.latest == @saved.latest }
   claim if @writing is some(draft) {
-    draft.manager.latest == @saved.latest + 1
+    draft.manager.latest == @saved.latest + draft.broadcast.cues.size
       and draft.broadcast.bulletin.latest == draft.manager.latest
-      and every cue in draft.broadcast.cues { cue.number == draft.manager.latest }
+      and every i, cue in draft.broadcast.cues { cue.number == @saved.latest + i + 1 }
   }
 
 // Whether the booth has been calling this sheet. Each method keeps this true, so a number never
-// stands for two cues, and a crash never loses a cue that's still of use.
+// stands for two cues, none is called early, and a crash never loses a cue that's still of use.
 pub spec fn Booth.follows(self, calls: [Call], now: Moment) -> Bool {
   remembers(@saved, calls, now)
     and (if @memory is some(running) { remembers(running, calls, now) })
@@ -34,6 +34,7 @@ pub spec fn Booth.follows(self, calls: [Call], now: Moment) -> Bool {
 spec fn remembers(manager: Manager, calls: [Call], now: Moment) -> Bool {
   manager.latest <= calls.size
     and every cue in manager.live { is_true_cue(cue, calls) }
+    and every i in 0..manager.latest { calls[i].at <= now }
     and every i in 0..manager.latest {
       calls[i].deadline <= now or any cue in manager.live { cue.number == i + 1 }
     }
@@ -43,15 +44,19 @@ pub fn Booth.new() -> Booth { Booth {} }
 
 pub fn Booth.is_up(self) -> Bool { @memory is not none }
 
-pub fn Booth.begin_call(edit self, call: Call, now: Moment) {
+// Starts one save for all of these cues.
+pub fn Booth.begin_call(edit self, due: [Call], now: Moment) {
   require @writing is none
   claim every calls: List<Call> {
-    if (old self).follows(calls, now) and calls.get(@saved.latest) == call { @follows(calls, now) }
+    if (old self).follows(calls, now)
+        and every i, call in due { calls.get(@saved.latest + i) == call and call.at <= now } {
+      @follows(calls, now)
+    }
   }
 
   var manager = copy @memory else panic("a booth that's down can't call a cue")
   manager.forget_expired(now)
-  broadcast = manager.call(call.target, call.instruction, call.deadline)
+  broadcast = manager.call(due)
   @writing = Draft { manager, broadcast }
 }
 

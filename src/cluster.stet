@@ -231,11 +231,13 @@ fn Cluster.finish_write(edit self, machine: Machine) -> Update? {
   none
 }
 
-// Calls the sheet's next cue, or waits for its time.
+// Calls all the cues that are due, or waits for the next one's time.
 fn Cluster.run_booth(edit self) {
-  call = @show.calls.get(@booth.saved.latest) else return
-  if @agenda.now < call.at { return @set_timer(:booth, call.at - @agenda.now) }
-  @booth.begin_call(call, @agenda.now)
+  uncalled = @show.calls[@booth.saved.latest..]
+  next = uncalled.first() else return
+  if @agenda.now < next.at { return @set_timer(:booth, next.at - @agenda.now) }
+  due_count = uncalled.find_where(call => @agenda.now < call.at) else uncalled.size
+  @booth.begin_call(uncalled[..due_count], @agenda.now)
   @set_timer(:booth, @dice.write_time())
 }
 

@@ -176,7 +176,7 @@ test "heartbeats come at the show's interval" {
 test "a repair goes to the desk that asked, and is on record" {
   show = one_short_cue()
   var cluster = idle_cluster(show, Faults {})
-  cluster.booth.begin_call(show.calls[0], at(0s))
+  cluster.booth.begin_call(show.calls, at(0s))
   _ = cluster.booth.finish_write()
   cluster.handle(:request_arrives(1, Request { missing: [1] }))
   expect cluster.history == [Event { at: at(0s), machine: :booth, what: :resent([1]) }]
@@ -188,10 +188,8 @@ test "one request repairs all of a desk's gaps, whichever desk it is" {
   one = one_short_cue()
   show = Show { ..one, calls: List.filled(3, one.calls[0]), nodes: List.filled(5, one.nodes[0]) }
   var cluster = idle_cluster(show, Faults {})
-  for call in show.calls {
-    cluster.booth.begin_call(call, at(0s))
-    _ = cluster.booth.finish_write()
-  }
+  cluster.booth.begin_call(show.calls, at(0s))
+  _ = cluster.booth.finish_write()
 
   index = each(0..5)
   cluster.handle(:update_arrives(index, cluster.booth.saved.heartbeat()))

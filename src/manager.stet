@@ -1,5 +1,6 @@
 // The rules of the stage manager's node, which numbers the cues and repeats them on request.
-import ./protocol { Bulletin, Cue, Listing, Request, Target, Update }
+import ./protocol { Bulletin, Cue, Listing, Request, Update }
+import ./sheet { Call }
 
 // All of this is saved. The manager keeps nothing about the other nodes, so it has nothing to
 // rebuild after a crash.
@@ -8,18 +9,31 @@ pub type Manager { pub readonly latest: Size = 0, pub readonly live: List<Cue> =
 
 pub fn Manager.new() -> Manager { Manager {} }
 
-// Gives a cue the next number, and returns its broadcast. The manager has to be saved before that
+// Gives cues the next numbers, and returns their broadcast. The manager has to be saved before that
 // is sent, or a crash could give the same number to another cue.
-pub fn Manager.call(edit self, target: Target, instruction: Str, deadline: Moment) -> Update {
-  claim @latest == old @latest + 1
-  claim result.cues == [Cue { number: @latest, target, instruction, deadline }]
+pub fn Manager.call(edit self, due: [Call]) -> Update {
+  claim @latest == old @latest + due.size
+  claim result.cues.size == due.size
+  claim every i, cue in result.cues {
+    cue.number == old @latest + i + 1
+      and cue.target == due[i].target
+      and cue.instruction == due[i].instruction
+      and cue.deadline == due[i].deadline
+  }
+
   claim @live == old @live + result.cues
   claim result.bulletin == @bulletin()
 
-  @latest += 1
-  cue = Cue { number: @latest, target, instruction, deadline }
-  @live.push(cue)
-  Update { bulletin: @bulletin(), cues: [cue] }
+  cues = List.filled_by(due.size, i => Cue {
+    number: @latest + i + 1,
+    target: due[i].target,
+    instruction: due[i].instruction,
+    deadline: due[i].deadline,
+  })
+
+  @latest += due.size
+  @live.extend(cues)
+  Update { bulletin: @bulletin(), cues }
 }
 
 // Keeps bulletins short, however long the show is.

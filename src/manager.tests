@@ -1,17 +1,20 @@
 import ./helpers { at }
 
+fn call(target: protocol.Target, instruction: Str, deadline: Duration) -> Call {
+  Call { at: at(0s), deadline: at(deadline), target, instruction }
+}
+
 // The second cue expires first.
 fn after_three_cues() -> Manager {
   var manager = Manager()
-  _ = manager.call(:lighting, "dim", at(5s))
-  _ = manager.call(:sound, "thunder", at(2s))
-  _ = manager.call(:both, "storm", at(9s))
+  _ = manager.call([call(:lighting, "dim", 5s)])
+  _ = manager.call([call(:sound, "thunder", 2s), call(:both, "storm", 9s)])
   manager
 }
 
 test "a broadcast has the next number, and lists the cues before it" {
   var manager = after_three_cues()
-  update = manager.call(:sound, "rain", at(7s))
+  update = manager.call([call(:sound, "rain", 7s)])
   expect update.cues == [Cue { number: 4, target: :sound, instruction: "rain", deadline: at(7s) }]
   expect update.bulletin.latest == 4
   expect update.bulletin.listing_of(2) == Listing { number: 2, target: :sound, deadline: at(2s) }
@@ -33,5 +36,5 @@ test "the numbering goes on after every cue has expired" {
   var manager = after_three_cues()
   manager.forget_expired(at(1m))
   expect manager.heartbeat() == Update { bulletin: Bulletin { latest: 3 } }
-  expect manager.call(:both, "bows", at(2m)).cues[0].number == 4
+  expect manager.call([call(:both, "bows", 2m)]).cues[0].number == 4
 }

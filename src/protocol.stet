@@ -32,8 +32,8 @@ pub fn Bulletin.listing_of(self, number: Int) -> Listing? {
   @live.first_where(listing => listing.number == number)
 }
 
-// All that the manager ever sends. A broadcast has one new cue, a repair has the cues that a node
-// asked for, and a heartbeat has none.
+// All that the manager ever sends. A broadcast has the new cues of one save, a repair has the cues
+// that a node asked for, and a heartbeat has none.
 pub data Update { bulletin: Bulletin, cues: List<Cue> = [] }
   where every cue in cues { cue.number <= bulletin.latest }
 
