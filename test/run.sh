@@ -27,6 +27,12 @@ awk 'BEGIN { for (i = 0; i < 5000; i++) print "0s 1h both Go" }' > burst
 "$PROGRAM" burst > out
 grep -q '^5000  Go' out
 
+# However long a run is, it doesn't cost the cue behind it.
+awk 'BEGIN { for (i = 0; i < 100000; i++) print "0s 10s sound Layer" }' > layers
+echo '0s 200ms lighting Flash' >> layers
+"$PROGRAM" layers --lighting 1 --sound 0 --loss 0 --crash 0 --summary > out
+grep -Eq '^lighting-1 +0 +1 +100000 +0 +0 +0$' out
+
 # Output that can't be written, where the system has a device for that.
 if [ -c /dev/full ]; then
   status=0
