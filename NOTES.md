@@ -1,8 +1,7 @@
 # Notes
 
 ## Open questions
-- **May a cue be skipped just before its deadline?** A node whose clock may be wrong has to risk either that or playing late. Here it skips, by at most its margin plus its clock's error.
-- **Do very large or long shows matter?** Every message lists every live cue, so cost grows with the square of the cues that are live at once. 20,000 take 11s, and with `--write 0s`, 10,000 take 2.4 GB. Every heartbeat is simulated too, so a year of show takes 36s. Shorter bulletins and skipping idle time would cut both, but would change what each seed gives.
+None.
 
 ## Rules that must always hold
 1. **Never twice.** No node fires a cue twice, even across a restart.
@@ -20,6 +19,7 @@
 - The manager saves all the cues that are due in one save, including any that fell due during its last save or while it was down. It then calls them in number order, in one message, so a desk gets or misses them together.
 - A cue is for lighting, sound or both, and every node follows the whole numbering. A node logs the other department's cue as passed as soon as it's next, if it has the cue or its bulletin lists it, even if it has expired. With neither, the cue has expired and the node can't tell whose it was, so it logs a skip (missing).
 - A missing cue that's the node's own, or for both, holds up later ones until it expires, even if they expire first.
+- A node may skip a cue of its own just before its deadline, by at most its margin plus its clock's error, so as not to risk playing it late.
 - A run stops at the first cue that the node would fire or must still wait for, and no cue is skipped sooner to join one. A cue that expires while its intent is being saved starts a run. A firing's outcome and a doubt each have a save of their own.
 - A save takes as long whatever it holds, and a crash leaves all of it or none.
 - A desk is waiting for a cue if that's the next one to log, it has heard of it since it last started, and it isn't saving. The audit fails any such wait that goes past the deadline on the manager's clock, even if the cause is a clock that's slower than the margin allows.

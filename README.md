@@ -7,24 +7,25 @@ A simulated cluster that delivers numbered theater cues to lighting and sound no
     stet build
     tmp/main                                    # a made-up show of 12 cues
     tmp/main --cues 100000 --loss 50 --summary  # a long, rough one
-    tmp/main examples/tempest.cues --lighting 1 --seed 24 --timeline
+    tmp/main examples/tempest.cues --lighting 1 --seed 94 --timeline
 
-Each run prints the nodes' logs, their totals and an audit. The last one's timeline includes a repair, a skip and a doubt:
+Each run prints the nodes' logs, their totals and an audit. The last one's timeline includes a repair, two skips in one save and a doubt:
 
-    1.830s  lighting-1  asks for cue 2
-    1.833s  manager     resends cue 2
-    3.474s  lighting-1  logs cue 4 as skipped (missing)
-    4.022s  sound-1     FIRES cue 5: The ship splits
-    4.024s  sound-1     crashes
-    4.557s  sound-1     restarts
-    4.567s  sound-1     logs cue 5 as in doubt
+    1.667s  sound-1     asks for cue 2
+    1.697s  manager     resends cue 2
+    3.929s  sound-1     logs cue 3 as skipped (missing)
+    3.929s  sound-1     logs cue 4 as skipped (late)
+    4.037s  sound-1     FIRES cue 5: The ship splits
+    4.041s  sound-1     crashes
+    4.665s  sound-1     restarts
+    4.669s  sound-1     logs cue 5 as in doubt
 
 A cue sheet has a line for each cue, in time order, such as `2.2s 800ms sound Thunder`: when it's called, how long it's good for, who it's for (`lighting`, `sound` or `both`) and what to do. `--help` lists the faults that you can set. The exit code is 0 if the audit passes, 1 if it fails, 2 for wrong input and 3 if output was lost.
 
 ## How it works
 
 - **Calling.** The manager numbers all the cues that are due and saves them together, and only then broadcasts them.
-- **Gaps.** Every message from the manager has a *bulletin*: its latest number, and the department and deadline of each cue that hasn't expired. A node asks the manager for all the cues of its own that it lacks, and repeats that every `--retry`. Even if the manager is down, it can pass the other department's cue without ever getting it, and skip its own on time. Messages grow with the number of cues that are live at once.
+- **Gaps.** Every message from the manager has a *bulletin*: its latest number, and the department and deadline of each cue that hasn't expired. A node asks the manager for all the cues of its own that it lacks, and repeats that every `--retry`. Even if the manager is down, it can pass the other department's cue without ever getting it, and skip its own on time.
 - **A lost final cue** is noticed from the bulletin that the manager sends every `--heartbeat`.
 - **Catching up.** A node logs a whole run of cues that it can skip or pass in one save.
 - **Crashes.** A node saves its intent, fires, and saves the outcome. If it restarts and finds an intent with no outcome, it logs the cue as *in doubt* and moves on. A save is assumed to land whole or not at all.
@@ -36,6 +37,13 @@ To see the audit catch late cues and overlong waits when the clocks are worse th
 
 The rules are in src/node.stet and src/manager.stet. src/desk.stet and src/booth.stet put them in machines that can crash, and src/cluster.stet joins those with a network.
 
+## Limits
+
+Two kinds of show are slow to simulate:
+
+- **Many thousands of cues that are live at once.** Every message lists every live cue, so time and memory grow with the square of their number. 20,000 that are called 30ms apart take about 15s, and 10,000 that are called 1us apart with `--write 0s --crash 0` take 2.5 GB. A single burst is cheaper, but one of 100,000 still takes a minute and 6 GB with the default faults.
+- **Shows that last for months.** Every heartbeat is simulated, so a year takes about 36s.
+
 ## What's proved
 
 **Of the nodes' rules,** for any messages, clock readings, crashes and restarts:
@@ -43,25 +51,28 @@ The rules are in src/node.stet and src/manager.stet. src/desk.stet and src/booth
 - No node fires a cue twice, or out of number order.
 - A cue that's logged as fired went off, and one that's logged as skipped or passed didn't. No entry changes. A node only logs a doubt about a cue whose intent it finds at a restart, and has no more doubts than crashes.
 - A running node takes in every cue that reaches it, and only waits for a cue that it lacks. It only goes idle when its saved log has every cue that it has heard of since it last started.
+- When a node saves skips or passes, that one save takes it to a cue of its own that it may yet fire, or past all that it has heard of. Each cue in the run could have been skipped or passed on its own.
 - The manager's messages only announce numbers that it has saved, and its saved number never goes back.
 
 **Of every simulated show,** whatever its sheet, faults and seed, by the sheet's deadlines and the manager's clock (src/rules.stet):
 
-- Each cue in a message is the sheet's cue of that number, even after the manager crashes. A bulletin has the sheet's deadlines, and leaves out no cue up to its latest number that hasn't expired.
+- The manager never saves a cue before its time on the sheet.
+- Each cue in a message is the sheet's cue of that number, even after the manager crashes. A bulletin has the sheet's departments and deadlines, and leaves out no cue up to its latest number that hasn't expired.
 - A node only fires its own department's cues, with the sheet's instruction, and only passes the other's.
-- A node only skips a cue that has expired, or will within `--margin` plus `--clock-error`.
+- A node only asks and waits for its own department's cues, however bad its clock is.
+- A node only skips a cue that has expired, or one of its own that will within `--margin` plus `--clock-error`.
 - If `--margin` is at least `--clock-error`, no cue plays at or after its deadline, and no node waits past the deadline of its next cue, once it has heard of it. Time spent down or saving isn't waiting.
 
 **Of the command:** the simulation gets exactly the nodes, margin, intervals and faults that the options give. The audit is given that show's whole history, and a run only exits with 0 if the audit finds nothing.
 
-The proofs stop at the assumptions under "How it works". Those about firings, log entries and waits in a show speak of the events that the simulator records. They don't say that any cue gets played: a show in which every cue arrives too late meets them all, and passes the audit, so read a run's totals for its skips.
+The proofs stop at the assumptions under "How it works". Those about firings, log entries, requests and waits in a show speak of the events that the simulator records. They don't say that any cue gets played: a show in which every cue arrives too late meets them all, and passes the audit, so read a run's totals for its skips.
 
 ## What's only tested or checked
 
 - That broadcasts and repairs get through, that a run ends, and that every log is then complete. These are tested on generated shows and faults.
-- That the simulator records each firing, log entry and wait, and keeps a desk's disk across a restart.
+- That the simulator records each firing, log entry, request and wait, and keeps a desk's disk across a restart.
 - That the simulator really makes each fault, at the rate and over the range that it's given, for every machine and every kind of message, and that it keeps to `--heartbeat` and `--retry`.
-- That no cue is called before its time on the sheet.
+- That the manager saves all the cues that are due together and calls them in order, and that a run's save takes no longer than any other. These are tested on generated bursts and backlogs.
 - The options' defaults, `--seed` and `--cues`, the cue sheet's reader, the report and the audit itself. These are tested by examples.
 
-Every run is also audited against the cue sheet, for the first eight rules in NOTES.md.
+Every run is also audited against the cue sheet, for the first eight rules in NOTES.md. The audit doesn't see saves, so it can't check the ninth.
