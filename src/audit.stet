@@ -10,7 +10,8 @@ pub table Offense | description: Str {
   twice           | "fired twice"
   out_of_order    | "was fired or logged out of order"
   late            | "played late"
-  not_as_called   | "played early, on the wrong desk or with the wrong instruction"
+  early           | "played early"
+  not_as_called   | "played on the wrong desk or with the wrong instruction"
   false_entry     | "has a log entry that isn't true"
   needless_skip   | "was skipped with time to spare"
   stall           | "was waited for past its deadline"
@@ -79,9 +80,9 @@ fn Watch.judge_firing(self, show: Show, desk: Size, cue: Cue, at: Moment) -> Off
   if cue.number != @logged + 1 { return :out_of_order }
   call = show.calls.get(cue.number - 1) else return :not_as_called
   if at >= call.deadline { return :late }
+  if at < call.at { return :early }
 
-  is_as_called =
-    at >= call.at and cue.instruction == call.instruction and is_own(call, show.nodes[desk])
+  is_as_called = cue.instruction == call.instruction and is_own(call, show.nodes[desk])
   if is_as_called { none } else { :not_as_called }
 }
 

@@ -27,7 +27,7 @@ test "the audit notices each way of breaking a rule" {
   expect offenses(1s, [fire, log, log]) == [:out_of_order]
   expect offenses(1s, [:fired(cue(2, 2s)), fire, log]) == [:out_of_order]
   expect offenses(2s, [fire, log]) == [:late]
-  expect offenses(999ms, [fire, log]) == [:not_as_called]
+  expect offenses(999ms, [fire, log]) == [:early]
   expect offenses(1s, [:logged(1, each(:fired, :passed, :in_doubt))]) == [:false_entry]
   expect offenses(1999ms, [fire, :logged(1, :skipped_late)]) == [:false_entry]
   expect offenses(1984ms, [:logged(1, :skipped_missing)]) == [:needless_skip]
@@ -38,6 +38,7 @@ test "the audit holds a firing to the sheet, whatever the cue says of itself" {
   log: Happening = :logged(1, :fired)
   expect offenses(2s - 1us, [:fired(cue(1, 2s)), log]) == []
   expect offenses(2s, [:fired(cue(1, 1h)), log]) == [:late]
+  expect offenses(1s - 1us, [:fired(cue(1, 2s)), log]) == [:early]
   expect offenses(1s, [:fired(Cue { ..cue(1, 2s), instruction: "stop" }), log]) == [:not_as_called]
   expect offenses(1s, [:fired(cue(1, 2s)), log, :fired(cue(2, 2s)), :logged(2, :fired)])
     == [:not_as_called, :false_entry]
