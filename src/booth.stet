@@ -1,11 +1,11 @@
 // The stage manager's simulated machine: the manager's rules, and a disk.
 import ./manager { Manager }
-import ./protocol { Request, Update }
+import ./protocol { Cue, Request, Update }
 import ./sheet { Call }
 import ./truth { is_true_cue, is_true_update }
 
 // New cues on their way to the disk. No message mentions them until they get there.
-type Draft { manager: Manager, broadcast: Update }
+type Draft { manager: Manager, cues: List<Cue> }
 
 pub type Booth {
   pub readonly saved: Manager = Manager(),
@@ -16,9 +16,8 @@ pub type Booth {
   claim every method { @saved.latest >= old @saved.latest }
   claim if @memory is some(running) { running.latest == @saved.latest }
   claim if @writing is some(draft) {
-    draft.manager.latest == @saved.latest + draft.broadcast.cues.size
-      and draft.broadcast.bulletin.latest == draft.manager.latest
-      and every i, cue in draft.broadcast.cues { cue.number == @saved.latest + i + 1 }
+    draft.manager.latest == @saved.latest + draft.cues.size
+      and every i, cue in draft.cues { cue.number == @saved.latest + i + 1 }
   }
 
 // Whether the booth has been calling this sheet. Each method keeps this true, so a number never
@@ -27,7 +26,7 @@ pub spec fn Booth.follows(self, calls: [Call], now: Moment) -> Bool {
   remembers(@saved, calls, now)
     and (if @memory is some(running) { remembers(running, calls, now) })
     and if @writing is some(draft) {
-      remembers(draft.manager, calls, now) and is_true_update(draft.broadcast, calls, now)
+      remembers(draft.manager, calls, now) and every cue in draft.cues { is_true_cue(cue, calls) }
     }
 }
 
@@ -56,30 +55,34 @@ pub fn Booth.begin_call(edit self, due: [Call], now: Moment) {
 
   var manager = copy @memory else panic("a booth that's down can't call a cue")
   manager.forget_expired(now)
-  broadcast = manager.call(due)
-  @writing = Draft { manager, broadcast }
+  cues = manager.call(due)
+  @writing = Draft { manager, cues }
 }
 
 // Lets the disk finish its write, if it has one, and returns the broadcast that may now be sent.
-pub fn Booth.finish_write(edit self) -> Update? {
-  claim if result is some(update) { update.bulletin.latest == @saved.latest }
+pub fn Booth.finish_write(edit self, now: Moment) -> Update? {
+  claim if result is some(update) {
+    update.bulletin.latest == @saved.latest and update.sent_at == now
+  }
+
   claim every calls: List<Call> {
-    every now: Moment {
-      if (old self).follows(calls, now) {
-        @follows(calls, now) and if result is some(update) { is_true_update(update, calls, now) }
-      }
+    if (old self).follows(calls, now) {
+      @follows(calls, now) and if result is some(update) { is_true_update(update, calls, now) }
     }
   }
 
-  Draft { manager, broadcast } = try @writing.take()
+  Draft { manager, cues } = try @writing.take()
   @saved = manager
   @memory = manager
-  broadcast
+  @saved.broadcast(cues, now)
 }
 
 // Returns the repair for a request, or with no request, a heartbeat. A booth that's down is silent.
 pub fn Booth.update(edit self, request: Request?, now: Moment) -> Update? {
-  claim if result is some(update) { update.bulletin.latest == @saved.latest }
+  claim if result is some(update) {
+    update.bulletin.latest == @saved.latest and update.sent_at == now
+  }
+
   claim every calls: List<Call> {
     if (old self).follows(calls, now) {
       @follows(calls, now) and if result is some(update) { is_true_update(update, calls, now) }
@@ -88,7 +91,7 @@ pub fn Booth.update(edit self, request: Request?, now: Moment) -> Update? {
 
   edit running = @memory else return none
   running.forget_expired(now)
-  if request is some(asked) { running.repair(asked) } else { running.heartbeat() }
+  if request is some(asked) { running.repair(asked, now) } else { running.heartbeat(now) }
 }
 
 pub fn Booth.crash(edit self) {

@@ -18,13 +18,13 @@ test "a cue that was never saved is never mentioned" {
   expect booth.update(none, at(0s)) is none
 
   booth.restart()
-  expect booth.finish_write() is none
+  expect booth.finish_write(at(0s)) is none
   expect booth.update(none, at(0s))?.bulletin.latest == 0
 }
 
 test "a cue that was saved can be repaired after a restart, until it expires" {
   var booth = booth_saving_a_cue()
-  broadcast = booth.finish_write()
+  broadcast = booth.finish_write(at(999ms))
   booth.crash()
   booth.restart()
   expect booth.update(Request { missing: [1] }, at(999ms)) == broadcast
@@ -33,9 +33,9 @@ test "a cue that was saved can be repaired after a restart, until it expires" {
 
 test "an expired cue is dropped from the next save, so that bulletins stay short" {
   var booth = booth_saving_a_cue()
-  _ = booth.finish_write()
+  _ = booth.finish_write(at(0s))
   booth.begin_call([call_at(1s)], at(1s))
-  _ = booth.finish_write()
+  _ = booth.finish_write(at(1s))
   expect booth.saved.live.map(cue => cue.number) == [2]
 }
 
@@ -45,10 +45,17 @@ test "a backlog is announced only once it's saved, and a crash leaves all of it 
   booth.begin_call([call_at(0s), call_at(2s), call_at(2s)], at(2s))
   expect booth.update(none, at(2s))?.bulletin == protocol.Bulletin {}
   if has_landed {
-    expect booth.finish_write()?.cues.map(cue => cue.number) == [1, 2, 3]
+    expect booth.finish_write(at(2s))?.cues.map(cue => cue.number) == [1, 2, 3]
   }
 
   booth.crash()
   booth.restart()
   expect booth.update(none, at(2s))?.bulletin.latest == if has_landed { 3 } else { 0 }
+}
+
+test "each message says when it was sent, which for a call is when its save ends" {
+  var booth = booth_saving_a_cue()
+  expect booth.finish_write(at(20ms))?.sent_at == at(20ms)
+  expect booth.update(none, at(30ms))?.sent_at == at(30ms)
+  expect booth.update(Request { missing: [1] }, at(40ms))?.sent_at == at(40ms)
 }

@@ -216,7 +216,7 @@ fn Cluster.resume(edit self, machine: Machine) {
 // Returns the broadcast that was waiting for the write, if there is one.
 fn Cluster.finish_write(edit self, machine: Machine) -> Update? {
   match machine {
-    :booth => if @booth.finish_write() is some(update) {
+    :booth => if @booth.finish_write(@agenda.now) is some(update) {
       for cue in update.cues { @note(machine, :called(cue)) }
       return update
     }

@@ -177,7 +177,7 @@ test "a repair goes to the desk that asked, and is on record" {
   show = one_short_cue()
   var cluster = idle_cluster(show, Faults {})
   cluster.booth.begin_call(show.calls, at(0s))
-  _ = cluster.booth.finish_write()
+  _ = cluster.booth.finish_write(at(0s))
   cluster.handle(:request_arrives(1, Request { missing: [1] }))
   expect cluster.history == [Event { at: at(0s), machine: :booth, what: :resent([1]) }]
   expect cluster.agenda.advance() == :update_arrives(1, update([cue(1, 120ms)], carrying: [1]))
@@ -189,10 +189,10 @@ test "one request repairs all of a desk's gaps, whichever desk it is" {
   show = Show { ..one, calls: List.filled(3, one.calls[0]), nodes: List.filled(5, one.nodes[0]) }
   var cluster = idle_cluster(show, Faults {})
   cluster.booth.begin_call(show.calls, at(0s))
-  _ = cluster.booth.finish_write()
+  _ = cluster.booth.finish_write(at(0s))
 
   index = each(0..5)
-  cluster.handle(:update_arrives(index, cluster.booth.saved.heartbeat()))
+  cluster.handle(:update_arrives(index, cluster.booth.saved.heartbeat(at(0s))))
   while cluster.agenda.advance() is some(task) { cluster.handle(task) }
 
   expect times_of(cluster.history, :desk(index), what => what is :asked(_)) == [at(0s)]
@@ -292,7 +292,7 @@ test "a manager that has crashed sends nothing, and a save that it lost is gone"
   var cluster = idle_cluster(show, Faults { max_downtime: 1h })
   cluster.run_booth()
   cluster.handle(:crash(:booth))
-  expect cluster.booth.finish_write() is none
+  expect cluster.booth.finish_write(at(0s)) is none
 
   cluster.handle(each(Task.heartbeat, :request_arrives(0, Request { missing: [1] })))
   while cluster.agenda.advance() is some(task) { expect task is not :update_arrives(_, _) }

@@ -4,12 +4,12 @@ import ./protocol { Bulletin, Cue, CueNumber, Listing, Update }
 // Returns the time this long after the show starts.
 pub fn at(elapsed: Duration) -> Moment { Moment.epoch() + elapsed }
 
-pub fn cue(number: CueNumber, deadline: Duration) -> Cue {
-  Cue { number, target: :both, instruction: "go", deadline: at(deadline) }
+pub fn cue(number: CueNumber, deadline: Duration, from: Duration = 0s) -> Cue {
+  Cue { number, target: :both, instruction: "go", at: at(from), deadline: at(deadline) }
 }
 
 // Returns an update whose bulletin lists these cues, and which carries only some of them.
-pub fn update(live: [Cue], carrying: [Int] = []) -> Update {
+pub fn update(live: [Cue], carrying: [Int] = [], sent: Duration = 0s) -> Update {
   bulletin = Bulletin {
     latest: live.last()?.number else 0,
     live: live.map(each => Listing {
@@ -19,7 +19,7 @@ pub fn update(live: [Cue], carrying: [Int] = []) -> Update {
     }),
   }
 
-  Update { bulletin, cues: live.filter(each => carrying.has(each.number)) }
+  Update { sent_at: at(sent), bulletin, cues: live.filter(each => carrying.has(each.number)) }
 }
 
 // This is for a thousand or more results from a fixed seed. Never and always have to be exact.

@@ -9,31 +9,38 @@ pub type Manager { pub readonly latest: Size = 0, pub readonly live: List<Cue> =
 
 pub fn Manager.new() -> Manager { Manager {} }
 
-// Gives cues the next numbers, and returns their broadcast. The manager has to be saved before that
-// is sent, or a crash could give the same number to another cue.
-pub fn Manager.call(edit self, due: [Call]) -> Update {
+// Gives cues the next numbers. The manager has to be saved before they're broadcast, or a crash
+// could give the same number to another cue.
+pub fn Manager.call(edit self, due: [Call]) -> List<Cue> {
   claim @latest == old @latest + due.size
-  claim result.cues.size == due.size
-  claim every i, cue in result.cues {
+  claim result.size == due.size
+  claim every i, cue in result {
     cue.number == old @latest + i + 1
       and cue.target == due[i].target
       and cue.instruction == due[i].instruction
+      and cue.at == due[i].at
       and cue.deadline == due[i].deadline
   }
 
-  claim @live == old @live + result.cues
-  claim result.bulletin == @bulletin()
+  claim @live == old @live + result
 
   cues = List.filled_by(due.size, i => Cue {
     number: @latest + i + 1,
     target: due[i].target,
     instruction: due[i].instruction,
+    at: due[i].at,
     deadline: due[i].deadline,
   })
 
   @latest += due.size
   @live.extend(cues)
-  Update { bulletin: @bulletin(), cues }
+  cues
+}
+
+pub fn Manager.broadcast(self, take cues: List<Cue>, now: Moment) -> Update {
+  claim result.sent_at == now and result.bulletin == @bulletin() and result.cues == old cues
+
+  Update { sent_at: now, bulletin: @bulletin(), cues }
 }
 
 // Keeps bulletins short, however long the show is.
@@ -46,15 +53,15 @@ pub fn Manager.forget_expired(edit self, now: Moment) {
 }
 
 // Heartbeats are how a node notices a lost final cue, which leaves no gap in the numbering.
-pub fn Manager.heartbeat(self) -> Update {
-  claim result.bulletin == @bulletin()
+pub fn Manager.heartbeat(self, now: Moment) -> Update {
+  claim result.sent_at == now and result.bulletin == @bulletin()
 
-  Update { bulletin: @bulletin() }
+  Update { sent_at: now, bulletin: @bulletin() }
 }
 
 // A cue that has been forgotten is left out, and the bulletin tells the node that it has expired.
-pub fn Manager.repair(self, request: Request) -> Update {
-  claim result.bulletin == @bulletin()
+pub fn Manager.repair(self, request: Request, now: Moment) -> Update {
+  claim result.sent_at == now and result.bulletin == @bulletin()
   claim every cue in @live {
     if request.missing.has(cue.number) { result.cues.has(cue) }
   }
@@ -62,7 +69,7 @@ pub fn Manager.repair(self, request: Request) -> Update {
   claim every cue in result.cues { @live.has(cue) and request.missing.has(cue.number) }
 
   missing = Set.of(request.missing)
-  Update { bulletin: @bulletin(), cues: @live.filter(cue => missing.has(cue.number)) }
+  Update { sent_at: now, bulletin: @bulletin(), cues: @live.filter(cue => missing.has(cue.number)) }
 }
 
 pub fn Manager.bulletin(self) -> Bulletin {

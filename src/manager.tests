@@ -14,8 +14,10 @@ fn after_three_cues() -> Manager {
 
 test "a broadcast has the next number, and lists the cues before it" {
   var manager = after_three_cues()
-  update = manager.call([call(:sound, "rain", 7s)])
-  expect update.cues == [Cue { number: 4, target: :sound, instruction: "rain", deadline: at(7s) }]
+  cues = manager.call([Call { ..call(:sound, "rain", 7s), at: at(1s) }])
+  update = manager.broadcast(cues, at(1s))
+  expect update.cues
+    == [Cue { number: 4, target: :sound, instruction: "rain", at: at(1s), deadline: at(7s) }]
   expect update.bulletin.latest == 4
   expect update.bulletin.listing_of(2) == Listing { number: 2, target: :sound, deadline: at(2s) }
   expect update.bulletin.listing_of(5) is none
@@ -25,16 +27,16 @@ test "a cue is repaired up to its deadline, and not at it" {
   var manager = after_three_cues()
   request = Request { missing: [2, 3, 8] }
   manager.forget_expired(at(2s - 1us))
-  expect manager.repair(request).cues.map(cue => cue.number) == [2, 3]
+  expect manager.repair(request, at(2s - 1us)).cues.map(cue => cue.number) == [2, 3]
 
   manager.forget_expired(at(2s))
-  expect manager.repair(request).cues.map(cue => cue.number) == [3]
-  expect manager.repair(request).bulletin.listing_of(2) is none
+  expect manager.repair(request, at(2s)).cues.map(cue => cue.number) == [3]
+  expect manager.repair(request, at(2s)).bulletin.listing_of(2) is none
 }
 
 test "the numbering goes on after every cue has expired" {
   var manager = after_three_cues()
   manager.forget_expired(at(1m))
-  expect manager.heartbeat() == Update { bulletin: Bulletin { latest: 3 } }
-  expect manager.call([call(:both, "bows", 2m)]).cues[0].number == 4
+  expect manager.heartbeat(at(1m)) == Update { sent_at: at(1m), bulletin: Bulletin { latest: 3 } }
+  expect manager.call([call(:both, "bows", 2m)])[0].number == 4
 }

@@ -1,4 +1,4 @@
-// Cues, and the messages that carry them. Every deadline is a time on the stage manager's clock.
+// Cues, and the messages that carry them. Every time in them is on the stage manager's clock.
 
 pub type CueNumber = Int where it >= 1
 pub type Department = lighting | sound
@@ -11,8 +11,9 @@ pub table is_for(target: Target, department: Department) -> Bool {
   _         | _         => false
 }
 
-// A cue has expired once the time reaches its deadline.
-pub data Cue { number: CueNumber, target: Target, instruction: Text, deadline: Moment }
+// A cue may play from `at`, its time on the sheet, and has expired once the time reaches its
+// deadline.
+pub data Cue { number: CueNumber, target: Target, instruction: Text, at: Moment, deadline: Moment }
 
 pub data Listing { number: CueNumber, target: Target, deadline: Moment }
 
@@ -34,7 +35,7 @@ pub fn Bulletin.listing_of(self, number: Int) -> Listing? {
 
 // All that the manager ever sends. A broadcast has the new cues of one save, a repair has the cues
 // that a node asked for, and a heartbeat has none.
-pub data Update { bulletin: Bulletin, cues: List<Cue> = [] }
+pub data Update { sent_at: Moment, bulletin: Bulletin, cues: List<Cue> = [] }
   where every cue in cues { cue.number <= bulletin.latest }
 
 // All that a node ever sends.

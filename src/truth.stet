@@ -8,6 +8,7 @@ pub spec fn is_true_cue(cue: Cue, calls: [Call]) -> Bool {
   calls.get(cue.number - 1) is some(call)
     and cue.target == call.target
     and cue.instruction == call.instruction
+    and cue.at == call.at
     and cue.deadline == call.deadline
 }
 
@@ -26,6 +27,7 @@ pub spec fn is_true_bulletin(bulletin: Bulletin, calls: [Call], show_time: Momen
 }
 
 pub spec fn is_true_update(update: Update, calls: [Call], show_time: Moment) -> Bool {
-  is_true_bulletin(update.bulletin, calls, show_time)
+  update.sent_at <= show_time
+    and is_true_bulletin(update.bulletin, calls, show_time)
     and every cue in update.cues { is_true_cue(cue, calls) }
 }
