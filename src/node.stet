@@ -33,6 +33,7 @@ pub type Node {
   pub readonly phase: Phase,
   pub readonly held: Map<Int, Cue> = Map(),       // The cues that wait for their turn, by number.
   pub readonly bulletin: Bulletin = Bulletin {},  // The one with the latest cue so far.
+  pub readonly heard_time: Moment? = none,        // The latest time that any message was sent at.
   asked_at: Moment? = none,                       // When it last asked for its next cue.
 }
   claim every number, cue in @held { cue.number == number and number <= @bulletin.latest }
@@ -52,6 +53,7 @@ pub fn Node.start(config: Config, journal: Journal) -> Node {
 pub fn Node.receive(edit self, update: Update) {
   claim @bulletin.latest == max(old @bulletin.latest, update.bulletin.latest)
   claim @bulletin == old @bulletin or @bulletin == update.bulletin
+  claim @heard_time == max(old @heard_time else update.sent_at, update.sent_at)
   claim every cue in update.cues {
     if cue.number >= @next { @held.has(cue.number) }
   }
@@ -60,6 +62,7 @@ pub fn Node.receive(edit self, update: Update) {
   claim every number, _ in old @held { @held.has(number) }
 
   if update.bulletin.latest > @bulletin.latest { @bulletin = update.bulletin }
+  @heard_time = max(@heard_time else update.sent_at, update.sent_at)
   for cue in update.cues {
     if cue.number >= @next { @held[cue.number] = cue }
   }
@@ -71,6 +74,30 @@ pub fn Node.step(edit self, now: Moment) -> Action {
     every show_time: Moment {
       if show_time - now <= @config.margin { show_time < cue.deadline }
     }
+  }
+
+  // **Never early,** wherever the manager's clock stands within the margin.
+  claim if result is :save(:intent) and @phase is :armed(cue) {
+    every show_time: Moment {
+      if now - show_time <= @config.margin and (@heard_time else show_time) <= show_time {
+        cue.at <= show_time
+      }
+    }
+  }
+
+  // **No GO needed.** It begins to fire just when it's sure of the time, and then goes on to fire,
+  // unless it has to skip the cue.
+  claim if old @phase is :ready and (old @held).get(old @next) is some(cue) {
+    (result is :save(:intent))
+      == ((old self).may_yet_fire(cue.number, now) and @is_sure_of(cue, now))
+  }
+
+  claim if old @phase is :armed(cue) and cue.deadline - now > @config.margin {
+    result == :fire(cue)
+  }
+
+  claim if result is :wait(pause) and @held.get(@next) is some(cue) {
+    pause <= @config.margin - (now - cue.at)
   }
 
   // **Its own cues** are the only ones that it fires, asks for or waits for.
@@ -107,10 +134,12 @@ pub fn Node.step(edit self, now: Moment) -> Action {
   }
 
   // **The show goes on.** The node only rests when it has logged every cue that it has heard of.
-  // It only waits for a cue that it doesn't have, and never past that cue's deadline.
+  // It only waits for a cue that it lacks or must stand by with, and never past its deadline.
   claim if result is :listen { @next > @bulletin.latest }
   claim if result is :ask(_) | :wait(_) {
-    not @held.has(@next) and @deadline_of(@next) is some(deadline) and now < deadline
+    (if @held.get(@next) is some(cue) { not @is_sure_of(cue, now) })
+      and @deadline_of(@next) is some(deadline)
+      and now < deadline
   }
 
   claim if result is :wait(pause) {
@@ -118,14 +147,14 @@ pub fn Node.step(edit self, now: Moment) -> Action {
   }
 
   // It can't get out of a wait, or into a skip, by forgetting what it has been sent.
-  claim @bulletin == old @bulletin
+  claim @bulletin == old @bulletin and @heard_time == old @heard_time
   claim every number, cue in old @held {
     if number >= @next { @held.get(number) == cue }
   }
 
-  // While it waits, it keeps asking for that cue.
+  // While it waits for a cue that it lacks, it keeps asking for it.
   claim if result is :ask(request) { request.missing.has(@next) }
-  claim if result is :wait(pause) {
+  claim if result is :wait(pause) and not @held.has(@next) {
     @asked_at is some(asked_at) and pause <= @config.retry - (now - asked_at)
   }
 
@@ -134,6 +163,8 @@ pub fn Node.step(edit self, now: Moment) -> Action {
       run = @run_from(@next, now)
       if not run.is_empty() { return @settle(run) }
       cue = @held.get(@next) else return @chase_gap(now)
+      standby = @standby_left(cue, now)
+      if standby > 0s { return :wait(min(standby, @time_left(cue.deadline, now))) }
       @phase = :armed(cue)
       :save(:intent)
     }
@@ -169,6 +200,11 @@ spec fn Node.may_yet_fire(self, number: Int, now: Moment) -> Bool {
     and is_for(target, @config.department)
     and @deadline_of(number) is some(deadline)
     and deadline - now > @config.margin
+}
+
+// Whether the node's clock or any message shows that a cue's time has come.
+spec fn Node.is_sure_of(self, cue: Cue, now: Moment) -> Bool {
+  now - cue.at >= @config.margin or (@heard_time is some(sent_at) and sent_at >= cue.at)
 }
 
 // **No needless skip.** A node only skips a cue of its own within the margin of its deadline or
@@ -233,6 +269,12 @@ fn Node.settle(edit self, take outcomes: Outcomes) -> Action {
   @phase = :ready
   @asked_at = none
   :save(:outcomes(outcomes))
+}
+
+// Returns how much longer the node has to stand by with a cue, if no message cuts that short.
+fn Node.standby_left(self, cue: Cue, now: Moment) -> Duration {
+  if @heard_time is some(sent_at) and cue.at <= sent_at { return 0s }
+  @config.margin - (now - cue.at)
 }
 
 // Returns how much longer the node can be sure that a deadline hasn't come.

@@ -131,3 +131,51 @@ test "a request leaves out the other department's cues" {
   var node = node_with([update(cues)])
   expect node.run(0s) == [asking([1, 3]), :wait(100ms)]
 }
+
+// This cue's time is 2s, and it's sent at 0s.
+fn standing_by(deadline: Duration) -> Node {
+  node_with([update([cue(1, deadline, from: 2s)], carrying: [1])])
+}
+
+test "with no message, a node stands by until its clock reads the cue's time plus the margin" {
+  var node = standing_by(3s)
+  expect node.run(0s) == [:wait(2010ms)]
+  expect node.run(2010ms - 1us) == [:wait(1us)]
+  expect node.run(2010ms) == firing(cue(1, 3s, from: 2s)) + [:listen]
+}
+
+test "any message that's sent from the cue's time on ends a standby, and a stale one can't undo it" {
+  held = cue(1, 3s, from: 2s)
+  var node = standing_by(3s)
+  node.receive(update([held], sent: 2s - 1us))
+  expect node.run(1995ms) == [:wait(15ms)]
+
+  node.receive(update([held], carrying: each([], [1]), sent: 2s))
+  node.receive(update([held], sent: 1s))
+  expect node.run(1995ms) == firing(held) + [:listen]
+}
+
+test "a message from the cue's time counts even if it overtakes the cue" {
+  held = cue(1, 3s, from: 2s)
+  var node = node_with([update([held], sent: 2s), update([held], carrying: [1])])
+  expect node.run(1995ms) == firing(held) + [:listen]
+}
+
+test "a cue on standby is skipped one margin before its deadline, and a tie is a skip" {
+  deadline = each(2s, 2015ms, 2020ms)
+  var node = standing_by(deadline)
+  expect node.run(0s) == [:wait(deadline - 10ms)]
+
+  if each(false, true) { node.receive(update([cue(1, deadline, from: 2s)], sent: 2s)) }
+  expect node.run(deadline - 10ms) == [:save(:outcomes([:skipped_late])), :listen]
+}
+
+test "the other department's cues are passed before their time, up to a cue on standby" {
+  cues = [1, 2, 3, 4].map(number => Cue {
+    ..cue(number, 3s, from: 2s),
+    target: if number == 3 { :lighting } else { :sound },
+  })
+
+  var node = node_with([update(cues, carrying: [1, 3, 4])])
+  expect node.run(0s) == [:save(:outcomes([:passed, :passed])), :wait(2010ms)]
+}
