@@ -1,7 +1,7 @@
 // The rules of a lighting or sound node. It's given messages and the time on its own clock, and
 // says what to do next, one action at a time, so that a crash can fall between any two.
 import ./journal { Journal, Outcome, Outcomes, Record }
-import ./protocol { Bulletin, Cue, CueNumber, Department, Request, Target, Update, is_for }
+import ./protocol { Bulletin, Cue, CueNumber, Department, Listing, Request, Target, Update, is_for }
 
 pub type Margin = Duration where it >= 0s
 pub type RetryInterval = Duration where it > 0s
@@ -34,7 +34,7 @@ pub type Node {
   pub readonly held: Map<Int, Cue> = Map(),       // The cues that wait for their turn, by number.
   pub readonly bulletin: Bulletin = Bulletin {},  // The one with the latest cue so far.
   pub readonly heard_time: Moment? = none,        // The latest time that any message was sent at.
-  asked_at: Moment? = none,                       // When it last asked for its next cue.
+  asked_at: Moment? = none,                       // When it last asked, since its last entry.
 }
   claim every number, cue in @held { cue.number == number and number <= @bulletin.latest }
   claim if @phase is :armed(cue) {
@@ -152,9 +152,18 @@ pub fn Node.step(edit self, now: Moment) -> Action {
     if number >= @next { @held.get(number) == cue }
   }
 
-  // While it waits for a cue that it lacks, it keeps asking for it.
-  claim if result is :ask(request) { request.missing.has(@next) }
-  claim if result is :wait(pause) and not @held.has(@next) {
+  // While it waits or stands by, it keeps asking for all the cues that it lacks, and no others.
+  claim if result is :ask(request) {
+    (@held.has(@next) or request.missing.has(@next))
+      and not request.missing.is_empty()
+      and every number in request.missing { not @held.has(number) }
+      and every listing in @bulletin.live {
+        if @lacks(listing, now) { request.missing.has(listing.number) }
+      }
+  }
+
+  claim if result is :wait(pause)
+      and (not @held.has(@next) or any listing in @bulletin.live { @lacks(listing, now) }) {
     @asked_at is some(asked_at) and pause <= @config.retry - (now - asked_at)
   }
 
@@ -164,7 +173,10 @@ pub fn Node.step(edit self, now: Moment) -> Action {
       if not run.is_empty() { return @settle(run) }
       cue = @held.get(@next) else return @chase_gap(now)
       standby = @standby_left(cue, now)
-      if standby > 0s { return :wait(min(standby, @time_left(cue.deadline, now))) }
+      if standby > 0s {
+        return @ask_or_wait(min(standby, @time_left(cue.deadline, now)), now)
+      }
+
       @phase = :armed(cue)
       :save(:intent)
     }
@@ -200,6 +212,14 @@ spec fn Node.may_yet_fire(self, number: Int, now: Moment) -> Bool {
     and is_for(target, @config.department)
     and @deadline_of(number) is some(deadline)
     and deadline - now > @config.margin
+}
+
+// Whether this is a cue that the node may yet fire, and doesn't have.
+spec fn Node.lacks(self, listing: Listing, now: Moment) -> Bool {
+  listing.number >= @next
+    and not @held.has(listing.number)
+    and is_for(listing.target, @config.department)
+    and listing.deadline - now > @config.margin
 }
 
 // Whether the node's clock or any message shows that a cue's time has come.
@@ -241,14 +261,18 @@ fn Node.dismissal(self, number: Int, now: Moment) -> Outcome? {
 fn Node.chase_gap(edit self, now: Moment) -> Action {
   if @next > @bulletin.latest { return :listen }
   listing = @bulletin.listing_of(@next) else panic("a cue that isn't listed is skipped at once")
+  @ask_or_wait(@time_left(listing.deadline, now), now)
+}
 
+// Keeps repairs going while the next cue holds the node up, which is for `longest` at most.
+fn Node.ask_or_wait(edit self, longest: Duration, now: Moment) -> Action {
   until_retry = if @asked_at is some(asked_at) { @config.retry - (now - asked_at) } else { 0s }
-  if until_retry > 0s {
-    return :wait(min(until_retry, @time_left(listing.deadline, now)))
-  }
+  if until_retry > 0s { return :wait(min(until_retry, longest)) }
 
+  missing = @missing(now)
+  if missing.is_empty() { return :wait(longest) }
   @asked_at = now
-  :ask(Request { missing: @missing(now) })
+  :ask(Request { missing })
 }
 
 // One request covers every gap, so that a run of losses takes one round trip to repair.

@@ -179,3 +179,31 @@ test "the other department's cues are passed before their time, up to a cue on s
   var node = node_with([update(cues, carrying: [1, 3, 4])])
   expect node.run(0s) == [:save(:outcomes([:passed, :passed])), :wait(2010ms)]
 }
+
+test "on standby, a node asks at every retry for the later cues of its own that it lacks" {
+  cues = [
+    cue(1, 3s, from: 2s),
+    cue(2, 5s, from: 4s),
+    Cue { ..thunder(3, 5s), at: at(4s) },
+    cue(4, 5s, from: 4s),
+  ]
+  var node = standing_by(3s)
+  expect node.run(0s) == [:wait(2010ms)]
+
+  node.receive(update(cues))
+  expect node.run(1s) == [asking([2, 4]), :wait(100ms)]
+
+  node.receive(update(cues, carrying: [2]))
+  expect node.run(1060ms) == [:wait(40ms)]
+  expect node.run(1100ms) == [asking([4]), :wait(100ms)]
+
+  node.receive(update(cues, carrying: [4]))
+  expect node.run(1200ms) == [:wait(810ms)]
+}
+
+test "a repair that's under way doesn't hold up a cue on standby" {
+  cues = [cue(1, 3s, from: 2s), cue(2, 5s, from: 4s)]
+  var node = node_with([update(cues, carrying: [1])])
+  expect node.run(1990ms) == [asking([2]), :wait(20ms)]
+  expect node.run(2010ms) == firing(cues[0]) + [asking([2]), :wait(100ms)]
+}
