@@ -129,6 +129,7 @@ data Trial {
   spare_margin: Brief,
   retry: u8,
   heartbeat: u8,
+  standby: u8,
 }
 
 type Brief = Int where 0 <= it <= 20
@@ -145,7 +146,13 @@ test "no show breaks a rule, whatever goes wrong" (trial: Trial, seed: u64) {
   margin = ms(trial.clock_error + trial.spare_margin)
   nodes =
     Department.all.map(department => Config { department, margin, retry: ms(trial.retry) + 1ms })
-  show = Show { calls, nodes, heartbeat: ms(trial.heartbeat) + 1ms }
+  show = Show {
+    calls,
+    nodes,
+    heartbeat: ms(trial.heartbeat) + 1ms,
+    standby: each(0s, ms(trial.standby), 1h),
+  }
+
   trouble = Faults {
     loss: trial.loss,
     repeat: trial.repeat,
@@ -173,7 +180,13 @@ test "no show breaks a rule, whatever goes wrong" (trial: Trial, seed: u64) {
 test "a long, rough show meets every outcome, and doubts on both sides, and breaks no rule" {
   var rng = random.new(1)
   nodes = Department.all.map(department => Config { department, margin: 30ms, retry: 100ms })
-  show = Show { calls: sheet.improvise(2000, edit rng), nodes, heartbeat: 200ms }
+  show = Show {
+    calls: sheet.improvise(2000, edit rng),
+    nodes,
+    heartbeat: 200ms,
+    standby: each(0s, 3s),
+  }
+
   trouble = Faults {
     loss: 40,
     repeat: 30,

@@ -1,7 +1,7 @@
 // The stage manager's simulated machine: the manager's rules, and a disk.
 import ./manager { Manager }
 import ./protocol { Cue, Request, Update }
-import ./sheet { Call }
+import ./sheet { Call, Span }
 import ./truth { is_true_cue, is_true_update }
 
 // New cues on their way to the disk. No message mentions them until they get there.
@@ -21,19 +21,21 @@ pub type Booth {
   }
 
 // Whether the booth has been calling this sheet. Each method keeps this true, so a number never
-// stands for two cues, none is called early, and a crash never loses a cue that's still of use.
-pub spec fn Booth.follows(self, calls: [Call], now: Moment) -> Bool {
-  remembers(@saved, calls, now)
-    and (if @memory is some(running) { remembers(running, calls, now) })
+// stands for two cues, none is called more than the standby before its time, and a crash never
+// loses a cue that's still of use.
+pub spec fn Booth.follows(self, calls: [Call], standby: Span, now: Moment) -> Bool {
+  remembers(@saved, calls, standby, now)
+    and (if @memory is some(running) { remembers(running, calls, standby, now) })
     and if @writing is some(draft) {
-      remembers(draft.manager, calls, now) and every cue in draft.cues { is_true_cue(cue, calls) }
+      remembers(draft.manager, calls, standby, now)
+        and every cue in draft.cues { is_true_cue(cue, calls) }
     }
 }
 
-spec fn remembers(manager: Manager, calls: [Call], now: Moment) -> Bool {
+spec fn remembers(manager: Manager, calls: [Call], standby: Span, now: Moment) -> Bool {
   manager.latest <= calls.size
     and every cue in manager.live { is_true_cue(cue, calls) }
-    and every i in 0..manager.latest { calls[i].at <= now }
+    and every i in 0..manager.latest { calls[i].at - now <= standby }
     and every i in 0..manager.latest {
       calls[i].deadline <= now or any cue in manager.live { cue.number == i + 1 }
     }
@@ -47,9 +49,12 @@ pub fn Booth.is_up(self) -> Bool { @memory is not none }
 pub fn Booth.begin_call(edit self, due: [Call], now: Moment) {
   require @writing is none
   claim every calls: List<Call> {
-    if (old self).follows(calls, now)
-        and every i, call in due { calls.get(@saved.latest + i) == call and call.at <= now } {
-      @follows(calls, now)
+    every standby: Span {
+      if (old self).follows(calls, standby, now) and every i, call in due {
+        calls.get(@saved.latest + i) == call and call.at - now <= standby
+      } {
+        @follows(calls, standby, now)
+      }
     }
   }
 
@@ -66,8 +71,11 @@ pub fn Booth.finish_write(edit self, now: Moment) -> Update? {
   }
 
   claim every calls: List<Call> {
-    if (old self).follows(calls, now) {
-      @follows(calls, now) and if result is some(update) { is_true_update(update, calls, now) }
+    every standby: Span {
+      if (old self).follows(calls, standby, now) {
+        @follows(calls, standby, now)
+          and if result is some(update) { is_true_update(update, calls, now) }
+      }
     }
   }
 
@@ -84,8 +92,11 @@ pub fn Booth.update(edit self, request: Request?, now: Moment) -> Update? {
   }
 
   claim every calls: List<Call> {
-    if (old self).follows(calls, now) {
-      @follows(calls, now) and if result is some(update) { is_true_update(update, calls, now) }
+    every standby: Span {
+      if (old self).follows(calls, standby, now) {
+        @follows(calls, standby, now)
+          and if result is some(update) { is_true_update(update, calls, now) }
+      }
     }
   }
 

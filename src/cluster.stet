@@ -7,10 +7,15 @@ import ./history { Event, Happening, Machine }
 import ./node { Config }
 import ./protocol { Request, Update }
 import ./rules { is_own, is_right_entry, is_right_request, keeps_rules }
-import ./sheet { Call, curtain_up }
+import ./sheet { Call, Span, curtain_up }
 import ./truth { is_true_update }
 
-pub data Show { calls: List<Call>, nodes: List<Config>, heartbeat: Duration } where heartbeat > 0s
+pub data Show {
+  calls: List<Call>,
+  nodes: List<Config>,
+  heartbeat: Duration,
+  standby: Span = 0s,  // How long before its time each cue is due to be called.
+} where heartbeat > 0s
 
 pub data Performance { history: List<Event>, desks: List<Desk> }
 
@@ -36,7 +41,7 @@ type Cluster {
   claim every event in @history { keeps_rules(event, @show, @dice.faults.max_clock_error) }
 
   // This is why that holds: no machine or message has anything that isn't true to the sheet.
-  claim @booth.follows(@show.calls, @agenda.now)
+  claim @booth.follows(@show.calls, @show.standby, @agenda.now)
   claim every task: Task {
     if @agenda.has(task) { is_true_task(task, @show, @agenda.now) }
   }
@@ -231,15 +236,17 @@ fn Cluster.finish_write(edit self, machine: Machine) -> Update? {
   none
 }
 
-// Calls all the cues that are due, or waits for the next one's time.
+// Calls all the cues that are due, or waits until the next one is.
 fn Cluster.run_booth(edit self) {
   uncalled = @show.calls[@booth.saved.latest..]
   next = uncalled.first() else return
-  if @agenda.now < next.at { return @set_timer(:booth, next.at - @agenda.now) }
-  due_count = uncalled.find_where(call => @agenda.now < call.at) else uncalled.size
+  if @until_due(next) > 0s { return @set_timer(:booth, @until_due(next)) }
+  due_count = uncalled.find_where(call => @until_due(call) > 0s) else uncalled.size
   @booth.begin_call(uncalled[..due_count], @agenda.now)
   @set_timer(:booth, @dice.write_time())
 }
+
+fn Cluster.until_due(self, call: Call) -> Duration { call.at - @agenda.now - @show.standby }
 
 // Carries out a desk's actions until it has to wait.
 fn Cluster.run_desk(edit self, index: Size) {

@@ -81,17 +81,17 @@ fn show_with_pauses(pauses: [Pause]) -> Show {
 }
 
 // A cue may have to wait for a save that's under way, and then for its own.
-test "the manager calls each cue in order, within two saves of its time or of a restart" (
+test "the manager calls each cue in order, within two saves of when it's due or of a restart" (
   pauses: List<Pause>,
   seed: u64,
 ) {
-  show = show_with_pauses(pauses)
+  show = Show { ..show_with_pauses(pauses), standby: each(0s, 30ms) }
   trouble = Faults { crash: each(0, 30), max_write: 20ms, max_downtime: 200ms }
   var called = 0, up_since = at(0s)
   for event in perform(show, Dice(trouble, random.new(seed))).history {
     if event.machine is :booth and event.what is :restarted { up_since = event.at }
     :called(next) = event.what else continue
-    due = show.calls[called].at
+    due = max(show.calls[called].at - show.standby, at(0s))
     called += 1
     expect next.number == called
     expect due <= event.at <= max(due, up_since) + trouble.max_write * 2

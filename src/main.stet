@@ -26,6 +26,7 @@ data Options {
   lighting: Size = 2,           // how many lighting nodes there are
   sound: Size = 1,              // how many sound nodes there are
   seed: u64 = 1,                // the same seed repeats the same run
+  standby: Span = 0s,           // how long before its time the manager calls each cue
   loss: Percent = 20,           // the chance that a message is lost
   repeat: Percent = 10,         // the chance that a message arrives twice
   delay: Span = 80ms,           // the longest that a message takes
@@ -79,6 +80,7 @@ spec fn is_as_asked(options: Options, show: Show, trouble: Faults) -> Bool {
     and trouble.max_clock_error == options.clock_error
     and trouble.crash == options.crash
     and trouble.max_downtime == options.downtime
+    and show.standby == options.standby
     and show.heartbeat == options.heartbeat
     and show.nodes.size == options.lighting + options.sound
     and every i, config in show.nodes {
@@ -89,7 +91,7 @@ spec fn is_as_asked(options: Options, show: Show, trouble: Faults) -> Bool {
 }
 
 fn main() -> u8 {
-  // The simulation gets just the nodes, faults and intervals that the command line asks for.
+  // The simulation gets just the nodes, faults and times that the command line asks for.
   claim before cluster.perform(show, dice) {
     any cli.read<Options>(_, _, _, _, _) returned options {
       is_as_asked(options, show, dice.faults)
@@ -126,7 +128,13 @@ fn main() -> u8 {
     )
   }
 
-  show = Show { calls, nodes: options.nodes(), heartbeat: options.heartbeat }
+  show = Show {
+    calls,
+    nodes: options.nodes(),
+    heartbeat: options.heartbeat,
+    standby: options.standby,
+  }
+
   performance = cluster.perform(show, Dice(options.faults(), rng))
   violations = audit.find_violations(show, options.clock_error, performance.history)
 

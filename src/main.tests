@@ -146,6 +146,7 @@ test "wrong input is refused" with scenarios {
       "--retry 0s",
       "--heartbeat 0s",
       "--delay=-1s",
+      "--standby=-1s",
       "--downtime 366d",
       "--retry 366d",
       "--lighting 0 --sound 0",
@@ -285,4 +286,176 @@ test "each desk fires its own part of a burst, and passes the rest" with scenari
     sound-1           0      4       1               0                  0         0
     """
   expect_report(burst, "--loss 0 --delay 0s --crash 0", expected)
+}
+
+fn expect_output(cue_sheet: Str, arguments: Str, expected: Str, exit_code: u8 = 0) {
+  with_tool(() => {
+    write_file("show.cues", cue_sheet)
+    expect run_command("show.cues {arguments}")
+      == CommandResult { exit_code, stdout: "{expected}\n" }
+  })
+}
+
+test "with a long standby, every short cue plays on a bad network" with scenarios {
+  cue_sheet = """
+    60s 200ms lighting Lightning
+    60.5s 200ms sound Thunder
+    61s 200ms both The ship splits
+    61.5s 200ms lighting Lightning again
+    62s 200ms both Blackout and silence
+    """
+  arguments = "--standby 1m --loss 50 --delay 2s --crash 0"
+  expected = """
+    cue  instruction           lighting-1  lighting-2  sound-1
+      1  Lightning             fired       fired       passed
+      2  Thunder               passed      passed      fired
+      3  The ship splits       fired       fired       fired
+      4  Lightning again       fired       fired       passed
+      5  Blackout and silence  fired       fired       fired
+
+    node        crashes  fired  passed  skipped (late)  skipped (missing)  in doubt
+    lighting-1        0      4       1               0                  0         0
+    lighting-2        0      4       1               0                  0         0
+    sound-1           0      3       2               0                  0         0
+
+    Audit passed: every cue is logged, and none fired twice, late or out of order.
+    """
+  expect_output(cue_sheet, arguments, expected)
+}
+
+// The manager crashes for good at the first cue.
+test "cues on standby play with the manager down, unless the margin leaves no time" with scenarios {
+  cue_sheet = """
+    1s 2s lighting Storm clouds
+    5s 201ms lighting Lightning
+    6s 200ms lighting Flicker
+    7s 1s both The ship splits
+    """
+  arguments = "--standby 30s --lighting 1 --loss 0 --repeat 0 --delay 0s --write 0s "
+    + "--clock-error 0s --margin 100ms --downtime 10h --seed 115"
+  expected = """
+    cue  instruction      lighting-1      sound-1
+      1  Storm clouds     fired           passed
+      2  Lightning        fired           passed
+      3  Flicker          skipped (late)  passed
+      4  The ship splits  fired           fired
+
+    node        crashes  fired  passed  skipped (late)  skipped (missing)  in doubt
+    lighting-1        0      3       0               1                  0         0
+    sound-1           0      1       3               0                  0         0
+
+    Audit passed: every cue is logged, and none fired twice, late or out of order.
+    """
+  expect_output(cue_sheet, arguments, expected)
+}
+
+test "a desk that crashes on standby asks again, and has no doubt" with scenarios {
+  cue_sheet = """
+    1s 10s lighting House lights out
+    20s 300ms lighting Lightning
+    21s 300ms both The ship splits
+    """
+  arguments = "--standby 30s --lighting 1 --sound 0 --loss 0 --seed 115"
+  expected = """
+    cue  instruction       lighting-1
+      1  House lights out  fired
+      2  Lightning         fired
+      3  The ship splits   fired
+
+    node        crashes  fired  passed  skipped (late)  skipped (missing)  in doubt
+    lighting-1        1      3       0               0                  0         0
+
+    Audit passed: every cue is logged, and none fired twice, late or out of order.
+    """
+  expect_output(cue_sheet, arguments, expected)
+}
+
+test "a clock that's faster than the margin plays a cue early, and the audit fails" with scenarios {
+  cue_sheet = """
+    10s 5s lighting Blackout
+    """
+  arguments = "--standby 5s --lighting 1 --sound 0 --loss 0 --crash 0 --delay 0s --write 0s "
+    + "--clock-error 1s --margin 0s --seed 6"
+  expected = """
+    cue  instruction  lighting-1
+      1  Blackout     fired
+
+    node        crashes  fired  passed  skipped (late)  skipped (missing)  in doubt
+    lighting-1        0      1       0               0                  0         0
+
+    Audit FAILED:
+      lighting-1: cue 1 played early
+    """
+  expect_output(cue_sheet, arguments, expected, exit_code: 1)
+}
+
+test "a standby of 0s changes nothing" with scenarios {
+  cue_sheet = """
+    # time  lifetime  department  instruction
+    0s      3s        lighting    House lights out
+    1s      2s        sound       Wind rises
+    2s      400ms     lighting    Lightning
+    2.2s    800ms     sound       Thunder
+    4s      2s        both        The ship splits
+    """
+  arguments = "--standby 0s --lighting 1 --seed 94 --timeline"
+  expected = """
+      time  node        event
+    0.013s  manager     calls cue 1 for lighting, good until 3.000s
+    0.022s  lighting-1  FIRES cue 1: House lights out
+    0.036s  sound-1     logs cue 1 as passed
+    0.042s  lighting-1  logs cue 1 as fired
+    0.106s  sound-1     crashes
+    0.559s  manager     crashes
+    1.166s  manager     restarts
+    1.166s  manager     calls cue 2 for sound, good until 3.000s
+    1.166s  sound-1     misses cue 2, lost on the network
+    1.202s  lighting-1  logs cue 2 as passed
+    1.589s  sound-1     restarts
+    1.667s  sound-1     asks for cue 2
+    1.697s  manager     resends cue 2
+    1.770s  sound-1     FIRES cue 2: Wind rises
+    1.787s  sound-1     logs cue 2 as fired
+    2.004s  manager     calls cue 3 for lighting, good until 2.400s
+    2.004s  sound-1     misses cue 3, lost on the network
+    2.022s  lighting-1  FIRES cue 3: Lightning
+    2.033s  manager     crashes
+    2.034s  lighting-1  logs cue 3 as fired
+    3.886s  manager     restarts
+    3.886s  manager     calls cue 4 for sound, good until 3.000s
+    3.901s  lighting-1  logs cue 4 as passed
+    3.929s  sound-1     logs cue 3 as skipped (missing)
+    3.929s  sound-1     logs cue 4 as skipped (late)
+    4.015s  manager     calls cue 5 for both, good until 6.000s
+    4.037s  sound-1     FIRES cue 5: The ship splits
+    4.041s  sound-1     crashes
+    4.049s  lighting-1  FIRES cue 5: The ship splits
+    4.058s  lighting-1  logs cue 5 as fired
+    4.665s  sound-1     restarts
+    4.669s  sound-1     logs cue 5 as in doubt
+
+    cue  instruction       lighting-1  sound-1
+      1  House lights out  fired       passed
+      2  Wind rises        passed      fired
+      3  Lightning         fired       skipped (missing)
+      4  Thunder           passed      skipped (late)
+      5  The ship splits   fired       in doubt
+
+    node        crashes  fired  passed  skipped (late)  skipped (missing)  in doubt
+    lighting-1        0      3       2               0                  0         0
+    sound-1           2      1       1               1                  1         1
+
+    Audit passed: every cue is logged, and none fired twice, late or out of order.
+    """
+  expect_output(cue_sheet, arguments, expected)
+}
+
+test "a standby is at most a year" with scenarios {
+  with_tool(() => {
+    expect run_command("show --standby 365d").exit_code == 0
+    expect run_command("show --standby 9000h") == CommandResult {
+      exit_code: 2,
+      stderr: "cues: --standby: has to be from 0s to a year (see --help)\n",
+    }
+  })
 }

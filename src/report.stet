@@ -76,7 +76,7 @@ pub fn timeline(show: Show, events: [Event]) -> Text {
   names = desk_names(show)
   var rows: List<List<Text>> = [["time", "node", "event"]]
   for event in events {
-    description = describe(event.what) else continue
+    description = describe(show, event.what) else continue
     name: Text = match event.machine {
       :booth => "manager"
       :desk(index) => names[index]
@@ -88,10 +88,12 @@ pub fn timeline(show: Show, events: [Event]) -> Text {
   unicode.format_table(rows, [:right])
 }
 
-fn describe(what: Happening) -> Text? {
+fn describe(show: Show, what: Happening) -> Text? {
   match what {
-    :called(cue) =>
-      "calls cue {cue.number} for {cue.target.name}, good until {timestamp(cue.deadline)}"
+    :called(cue) => {
+      play_time = if show.standby > 0s { ", to play at {timestamp(cue.at)}" } else { "" }
+      "calls cue {cue.number} for {cue.target.name}{play_time}, good until {timestamp(cue.deadline)}"
+    }
     :fired(cue) => "FIRES cue {cue.number}: {cue.instruction}"
     :logged(number, outcome) => "logs cue {number} as {label(outcome)}"
     :waited_for(_) => none  // This is for the audit, and the other events already show a wait.
