@@ -5,7 +5,7 @@ import ./desk { Desk }
 import ./faults { Dice }
 import ./history { Event, Happening, Machine }
 import ./node { Config }
-import ./protocol { Request, Update }
+import ./protocol { Cue, CueNumber, Request, Update }
 import ./rules { is_own, is_right_entry, is_right_request, keeps_rules }
 import ./sheet { Call, Span, curtain_up }
 import ./truth { is_true_update }
@@ -21,6 +21,7 @@ pub data Performance { history: List<Event>, desks: List<Desk> }
 
 type Task =
   | heartbeat
+  | go(List<CueNumber>)
   | update_arrives(to: Size, Update)
   | request_arrives(from: Size, Request)
   | resume(Machine, timer: Int)
@@ -150,6 +151,7 @@ fn Cluster.handle(edit self, task: Task) {
 
   match task {
     :heartbeat => @send_heartbeat()
+    :go(numbers) => @give_go(numbers)
     :update_arrives(to, update) => {
       @desks[to].receive(update)
       @run_desk(to)
@@ -223,6 +225,7 @@ fn Cluster.finish_write(edit self, machine: Machine) -> Update? {
   match machine {
     :booth => if @booth.finish_write(@agenda.now) is some(update) {
       for cue in update.cues { @note(machine, :called(cue)) }
+      @plan_gos(update.cues)
       return update
     }
     :desk(index) => {
@@ -247,6 +250,22 @@ fn Cluster.run_booth(edit self) {
 }
 
 fn Cluster.until_due(self, call: Call) -> Duration { call.at - @agenda.now - @show.standby }
+
+// Cues that share a time are due together, so they're always in one save and get one GO. That save
+// has their times, so a GO that's still to come outlasts a crash.
+fn Cluster.plan_gos(edit self, saved: [Cue]) {
+  for together in saved.chunks_by(cue => cue.at) {
+    wait = together[0].at - @agenda.now
+    if wait > 0s { @agenda.add(wait, :go(together.map(cue => cue.number))) }
+  }
+}
+
+// A booth that's down gives no GO, then or later.
+fn Cluster.give_go(edit self, numbers: List<CueNumber>) {
+  update = @booth.update(none, @agenda.now) else return
+  @note(:booth, :gave_go(numbers))
+  @broadcast(update)
+}
 
 // Carries out a desk's actions until it has to wait.
 fn Cluster.run_desk(edit self, index: Size) {

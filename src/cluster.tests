@@ -100,6 +100,38 @@ test "the manager calls each cue in order, within two saves of when it's due or 
   expect called == show.calls.size
 }
 
+fn is_booth_up(events: [Event], now: Moment) -> Bool {
+  crashes = times_of(events, :booth, what => what is :crashed)
+  restarts = times_of(events, :booth, what => what is :restarted)
+  crashes.count(time => time <= now) == restarts.count(time => time < now)
+}
+
+test "cues that were called ahead get one GO at their time, unless the manager is down then" (
+  pauses: List<Pause>,
+  seed: u64,
+) {
+  show = Show { ..show_with_pauses(pauses), standby: each(0s, 10ms, 1h) }
+  trouble = Faults { crash: each(0, 30), max_write: each(0s, 20ms), max_downtime: each(0s, 20ms) }
+  events = perform(show, Dice(trouble, random.new(seed))).history
+  var expected = Map<Moment, List<CueNumber>>()
+  for event in events {
+    :called(next) = event.what else continue
+    time = show.calls[next.number - 1].at
+    if event.at < time and is_booth_up(events, time) {
+      expected.get_or_insert(time, []).push(next.number)
+    }
+  }
+
+  expect events.filter(event => event.what is :gave_go(_))
+    == expected.map((time, numbers) => Event { at: time, machine: :booth, what: :gave_go(numbers) })
+}
+
+test "a cue that expires at its time still gets its GO" {
+  show = Show { ..storm(0s), standby: 1s }
+  events = perform(show, Dice(Faults {}, random.new(1))).history
+  expect times_of(events, :booth, what => what is :gave_go(_)) == [at(1s), at(2s)]
+}
+
 // The three saves are the manager's, the run's and the intent's.
 test "a cue behind any burst that a desk needn't fire plays within three saves" (
   ahead: List<(protocol.Target, Bool)>,
@@ -184,6 +216,19 @@ test "a repair goes to the desk that asked, and is on record" {
   expect cluster.agenda.advance() is none
 }
 
+test "a GO tells every desk all that a heartbeat does" {
+  show = one_short_cue()
+  var cluster = idle_cluster(show, Faults {})
+  cluster.booth.begin_call(show.calls, at(0s))
+  _ = cluster.booth.finish_write(at(0s))
+  cluster.handle(:go([1]))
+  for index in 0..2 {
+    expect cluster.agenda.advance() == :update_arrives(index, update([cue(1, 120ms)]))
+  }
+
+  expect cluster.agenda.advance() is none
+}
+
 test "one request repairs all of a desk's gaps, whichever desk it is" {
   one = one_short_cue()
   show = Show { ..one, calls: List.filled(3, one.calls[0]), nodes: List.filled(5, one.nodes[0]) }
@@ -202,7 +247,7 @@ test "one request repairs all of a desk's gaps, whichever desk it is" {
 // The rest check that each fault reaches the machines, since a show with no faults passes any
 // audit.
 
-type Message = broadcast | heartbeat | request | repair
+type Message = broadcast | heartbeat | go | request | repair
 
 // Sends a thousand messages at time 0, and returns when they reach the first desk or the booth.
 fn arrivals(message: Message, trouble: Faults) -> List<Duration> {
@@ -216,6 +261,7 @@ fn arrivals(message: Message, trouble: Faults) -> List<Duration> {
         cluster.resume(:booth)
       }
       :heartbeat => cluster.handle(:heartbeat)
+      :go => cluster.handle(:go([1]))
       :request => {
         cluster.desks[0] = Desk(show.nodes[0])
         cluster.handle(:update_arrives(0, update([cue(1, 120ms)])))
@@ -294,7 +340,7 @@ test "a manager that has crashed sends nothing, and a save that it lost is gone"
   cluster.handle(:crash(:booth))
   expect cluster.booth.finish_write(at(0s)) is none
 
-  cluster.handle(each(Task.heartbeat, :request_arrives(0, Request { missing: [1] })))
+  cluster.handle(each(Task.heartbeat, :go([1]), :request_arrives(0, Request { missing: [1] })))
   while cluster.agenda.advance() is some(task) { expect task is not :update_arrives(_, _) }
 }
 

@@ -9,6 +9,7 @@ pub data Event { at: Moment, machine: Machine, what: Happening }
 
 pub type Happening =
   | called(Cue)
+  | gave_go(List<CueNumber>)
   | fired(Cue)
   | logged(CueNumber, Outcome)
   | waited_for(CueNumber)  // Up to now, it knew of this cue and sat idle with no entry for it.

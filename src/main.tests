@@ -296,6 +296,86 @@ fn expect_output(cue_sheet: Str, arguments: Str, expected: Str, exit_code: u8 = 
   })
 }
 
+test "cues are called ahead, and those that share a time get one GO" with scenarios {
+  cue_sheet = """
+    0s 3s lighting House lights out
+    500ms 2s sound Wind rises
+    2.1s 400ms lighting Lightning
+    2.1s 2s both The ship splits
+    """
+  arguments = "--standby 1s --lighting 1 --sound 0 --loss 0 --repeat 0 --crash 0 --delay 0s "
+    + "--write 0s --clock-error 0s --margin 20ms --timeline"
+  expected = """
+      time  node        event
+    0.000s  manager     calls cue 1 for lighting, to play at 0.000s, good until 3.000s
+    0.000s  manager     calls cue 2 for sound, to play at 0.500s, good until 2.500s
+    0.000s  lighting-1  FIRES cue 1: House lights out
+    0.000s  lighting-1  logs cue 1 as fired
+    0.000s  lighting-1  logs cue 2 as passed
+    0.500s  manager     gives GO for cue 2
+    1.100s  manager     calls cue 3 for lighting, to play at 2.100s, good until 2.500s
+    1.100s  manager     calls cue 4 for both, to play at 2.100s, good until 4.100s
+    2.100s  manager     gives GO for cues 3, 4
+    2.100s  lighting-1  FIRES cue 3: Lightning
+    2.100s  lighting-1  logs cue 3 as fired
+    2.100s  lighting-1  FIRES cue 4: The ship splits
+    2.100s  lighting-1  logs cue 4 as fired
+
+    cue  instruction       lighting-1
+      1  House lights out  fired
+      2  Wind rises        passed
+      3  Lightning         fired
+      4  The ship splits   fired
+
+    node        crashes  fired  passed  skipped (late)  skipped (missing)  in doubt
+    lighting-1        0      3       1               0                  0         0
+
+    Audit passed: every cue is logged, and none fired twice, late or out of order.
+    """
+  expect_output(cue_sheet, arguments, expected)
+}
+
+test "a GO plays a cue that the clock alone wouldn't, but a cue that's too short is skipped"
+    with scenarios {
+  cue_sheet = """
+    3.1s 600ms lighting Flash
+    5.1s 300ms lighting Flicker
+    7.1s 1s sound Thunder
+    9.1s 2s lighting Fade up to dawn
+    """
+  arguments = "--standby 3s --lighting 1 --sound 0 --loss 0 --repeat 0 --crash 0 --delay 0s "
+    + "--write 0s --clock-error 0s --margin 500ms --timeline"
+  expected = """
+      time  node        event
+    0.100s  manager     calls cue 1 for lighting, to play at 3.100s, good until 3.700s
+    2.100s  manager     calls cue 2 for lighting, to play at 5.100s, good until 5.400s
+    3.100s  manager     gives GO for cue 1
+    3.100s  lighting-1  FIRES cue 1: Flash
+    3.100s  lighting-1  logs cue 1 as fired
+    4.100s  manager     calls cue 3 for sound, to play at 7.100s, good until 8.100s
+    4.900s  lighting-1  logs cue 2 as skipped (late)
+    4.900s  lighting-1  logs cue 3 as passed
+    5.100s  manager     gives GO for cue 2
+    6.100s  manager     calls cue 4 for lighting, to play at 9.100s, good until 11.100s
+    7.100s  manager     gives GO for cue 3
+    9.100s  manager     gives GO for cue 4
+    9.100s  lighting-1  FIRES cue 4: Fade up to dawn
+    9.100s  lighting-1  logs cue 4 as fired
+
+    cue  instruction      lighting-1
+      1  Flash            fired
+      2  Flicker          skipped (late)
+      3  Thunder          passed
+      4  Fade up to dawn  fired
+
+    node        crashes  fired  passed  skipped (late)  skipped (missing)  in doubt
+    lighting-1        0      2       1               1                  0         0
+
+    Audit passed: every cue is logged, and none fired twice, late or out of order.
+    """
+  expect_output(cue_sheet, arguments, expected)
+}
+
 test "with a long standby, every short cue plays on a bad network" with scenarios {
   cue_sheet = """
     60s 200ms lighting Lightning

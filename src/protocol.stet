@@ -34,7 +34,8 @@ pub fn Bulletin.listing_of(self, number: Int) -> Listing? {
 }
 
 // All that the manager ever sends. A broadcast has the new cues of one save, a repair has the cues
-// that a node asked for, and a heartbeat has none.
+// that a node asked for, and a heartbeat has none. Nor has a GO, since `sent_at` is all that a node
+// on standby needs.
 pub data Update { sent_at: Moment, bulletin: Bulletin, cues: List<Cue> = [] }
   where every cue in cues { cue.number <= bulletin.latest }
 

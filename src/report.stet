@@ -94,6 +94,7 @@ fn describe(show: Show, what: Happening) -> Text? {
       play_time = if show.standby > 0s { ", to play at {timestamp(cue.at)}" } else { "" }
       "calls cue {cue.number} for {cue.target.name}{play_time}, good until {timestamp(cue.deadline)}"
     }
+    :gave_go(numbers) => "gives GO for {cue_list(numbers)}"
     :fired(cue) => "FIRES cue {cue.number}: {cue.instruction}"
     :logged(number, outcome) => "logs cue {number} as {label(outcome)}"
     :waited_for(_) => none  // This is for the audit, and the other events already show a wait.
