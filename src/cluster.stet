@@ -143,6 +143,9 @@ fn Cluster.handle(edit self, task: Task) {
   proved require every i in 0..@desks.size { @awaits_own(i) }
   claim every i in 0..@desks.size { @will_wake(i) and @awaits_own(i) }
 
+  // A standby can last for a year of heartbeats, and each would leave a record and a timer.
+  if task is :update_arrives(to, update) and @changes_nothing(to, update) { return }
+
   // These are all the ways that a desk's wait can end, so the audit sees how long each one lasted.
   if task is :update_arrives(index, _) | :resume(:desk(index), _) | :crash(:desk(index))
       and @desks[index].awaited_cue() is some(number) {
@@ -161,6 +164,15 @@ fn Cluster.handle(edit self, task: Task) {
     :crash(machine) => if @is_up(machine) and not @is_calm() { @crash(machine) }
     :restart(machine) => @restart(machine)
   }
+}
+
+// Whether a message leaves a desk waiting just as it was: it has no cue, names no new one, and
+// comes too soon to show that the awaited cue's time has come, or any later cue's.
+fn Cluster.changes_nothing(self, to: Size, update: Update) -> Bool {
+  number = @desks[to].awaited_cue() else return false
+  update.cues.is_empty()
+    and update.bulletin.latest <= @desks[to].heard_of()
+    and @agenda.now < @show.calls[number - 1].at
 }
 
 fn Cluster.plan_crashes(edit self) {

@@ -196,6 +196,27 @@ test "a wait is on record, whatever ends it" {
   expect cluster.history[0] == Event { at: at(0s), machine: :desk(0), what: :waited_for(1) }
 }
 
+test "a standby is on record as one wait, however many heartbeats it lasts for" {
+  call = Call { at: at(10m), deadline: at(11m), target: :both, instruction: "go" }
+  show = Show { ..show_of([call], 10ms), standby: 1h }
+  events = perform(show, Dice(Faults {}, random.new(1))).history
+  expect times_of(events, :desk(0), what => what is :waited_for(1)) == [at(10m)]
+}
+
+test "a desk on standby learns of a lost cue from a heartbeat, and gets it before its time" {
+  call = Call { at: at(1m), deadline: at(2m), target: :both, instruction: "go" }
+  show = Show { ..show_of([call, call]), standby: 1m }
+  var cluster = idle_cluster(show, Faults {})
+  cluster.booth.begin_call(show.calls, at(0s))
+  _ = cluster.booth.finish_write(at(0s))
+  cluster.handle(:update_arrives(0, update([cue(1, 2m, from: 1m)], carrying: [1])))
+  cluster.handle(:update_arrives(0, cluster.booth.saved.heartbeat(at(0s))))
+  while cluster.agenda.advance() is some(task) { cluster.handle(task) }
+
+  expect times_of(cluster.history, :desk(0), what => what is :asked(_)) == [at(0s)]
+  expect times_of(cluster.history, :desk(0), what => what is :fired(_)) == [at(1m), at(1m)]
+}
+
 test "heartbeats come at the show's interval" {
   heartbeat = each(1ms, 70ms, 1m)
   show = Show { ..one_short_cue(), heartbeat }

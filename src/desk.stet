@@ -82,7 +82,7 @@ pub spec fn Desk.follows(self, calls: [Call], show_time: Moment) -> Bool {
 }
 
 // The highest number that has reached the desk since it last started.
-spec fn Desk.heard_of(self) -> Int { @memory?.bulletin.latest else 0 }
+pub fn Desk.heard_of(self) -> Int { @memory?.bulletin.latest else 0 }
 
 // Whether the desk has no need to ask for this cue, since it has it or is past it.
 spec fn Desk.has_got(self, number: Int) -> Bool {
