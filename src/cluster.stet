@@ -49,6 +49,7 @@ type Cluster {
   claim @desks.size == @show.nodes.size and every i, each in @desks {
     each.config == @show.nodes[i]
       and each.follows(@show.calls, @agenda.now)
+      and (if @dice.faults.max_clock_error <= each.config.margin { each.is_on_time(@agenda.now) })
       and if each.writing is some(:outcomes(outcomes)) {
         every k, outcome in outcomes {
           is_right_entry(

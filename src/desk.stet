@@ -76,9 +76,15 @@ spec fn is_in_step(running: Node, writing: Record?, saved: Journal, went_off: Bo
 pub spec fn Desk.follows(self, calls: [Call], show_time: Moment) -> Bool {
   if @memory is some(running) {
     is_true_bulletin(running.bulletin, calls, show_time)
+      and (running.heard_time else show_time) <= show_time
       and every _, cue in running.held { is_true_cue(cue, calls) }
       and if running.phase is :armed(cue) { is_true_cue(cue, calls) }
   }
+}
+
+// Whether the time has come for any cue that the desk has begun to fire.
+pub spec fn Desk.is_on_time(self, show_time: Moment) -> Bool {
+  if @memory is some(running) and running.phase is :armed(cue) { cue.at <= show_time }
 }
 
 // The highest number that has reached the desk since it last started.
@@ -139,6 +145,17 @@ pub fn Desk.step(edit self, now: Moment) -> Action? {
           and if result is some(action) {
             is_right(action, @config, calls, @journal.outcomes.size, now, show_time)
           }
+      }
+    }
+  }
+
+  // **Never early,** unless its clock is fast by more than the margin.
+  claim every calls: List<Call> {
+    every show_time: Moment {
+      if (old self).follows(calls, show_time)
+          and (old self).is_on_time(show_time)
+          and now - show_time <= @config.margin {
+        @is_on_time(show_time) and if result is some(:fire(cue)) { cue.at <= show_time }
       }
     }
   }

@@ -23,7 +23,7 @@ pub spec fn keeps_rules(event: Event, show: Show, clock_error: Duration) -> Bool
   }
 }
 
-// **Never late,** and just as the sheet has it.
+// **Never early, never late,** and just as the sheet has it.
 spec fn is_right_firing(
   cue: Cue,
   line: Call?,
@@ -34,7 +34,7 @@ spec fn is_right_firing(
   line is some(call)
     and is_own(call, config)
     and cue.instruction == call.instruction
-    and if clock_error <= config.margin { at < call.deadline }
+    and if clock_error <= config.margin { call.at <= at < call.deadline }
 }
 
 // **No needless skip.** No desk passes a cue of its own, or skips another's before its deadline.
