@@ -107,6 +107,18 @@ pub fn perform(show: Show, take dice: Dice) -> Performance {
     keeps_rules(event, show, (old dice).faults.max_clock_error)
   }
 
+  var cluster = Cluster.open(show, dice)
+  while cluster.agenda.advance() is some(task) {
+    invariant every i in 0..cluster.desks.size { cluster.will_wake(i) and cluster.awaits_own(i) }
+
+    cluster.handle(task)
+  }
+
+  Performance { history: cluster.history, desks: cluster.desks }
+}
+
+// The clocks and the crashes are drawn first, so that they don't depend on the standby.
+fn Cluster.open(show: Show, take dice: Dice) -> Cluster {
   clock_offsets = show.nodes.map(_ => dice.clock_offset())
   var cluster = Cluster {
     show,
@@ -120,13 +132,7 @@ pub fn perform(show: Show, take dice: Dice) -> Performance {
   cluster.plan_crashes()
   cluster.run_booth()
   cluster.send_heartbeat()
-  while cluster.agenda.advance() is some(task) {
-    invariant every i in 0..cluster.desks.size { cluster.will_wake(i) and cluster.awaits_own(i) }
-
-    cluster.handle(task)
-  }
-
-  Performance { history: cluster.history, desks: cluster.desks }
+  cluster
 }
 
 fn Cluster.handle(edit self, task: Task) {

@@ -265,6 +265,71 @@ test "one request repairs all of a desk's gaps, whichever desk it is" {
   expect cluster.desks[index].played == [1, 2, 3]
 }
 
+// What has reached a desk since it last started, noted without the node's help.
+type Inbox { cues: Set<Int> = Set(), latest_sent: Moment? = none }
+
+// Returns the next cue's time, if the desk has been sent that cue and is sitting idle.
+fn Cluster.held_time(self, index: Size, inbox: Inbox) -> Moment? {
+  next = @desks[index].journal.next_number()
+  is_holding = inbox.cues.has(next) and @desks[index].writing is none
+  if is_holding { @show.calls[next - 1].at } else { none }
+}
+
+test "no desk sits on its next cue once its clock or any message shows that the time has come" (
+  pauses: List<Pause>,
+  seed: u64,
+) {
+  margin = each(0s, 10ms, 50ms)
+  calls = show_with_pauses(pauses).calls
+    .map(call => Call { ..call, at: call.at + 200ms, deadline: call.deadline + 200ms })
+
+  show = Show { ..show_of(calls, margin), standby: each(20ms, 200ms) }
+  trouble = Faults {
+    loss: 40,
+    repeat: 20,
+    crash: each(0, 20),
+    max_delay: 30ms,
+    max_write: 3ms,
+    max_downtime: 30ms,
+    max_clock_error: 10ms,
+  }
+
+  var cluster = Cluster.open(show, Dice(trouble, random.new(seed)))
+  var inboxes = List.filled(2, Inbox {})
+  while cluster.agenda.advance() is some(task) {
+    for i, inbox in inboxes {
+      time = cluster.held_time(i, inbox) else continue
+      expect cluster.agenda.now + cluster.clock_offsets[i] <= time + margin
+    }
+
+    if task is :update_arrives(to, message) {
+      inboxes[to].cues.extend(message.cues.map(sent => sent.number))
+      inboxes[to].latest_sent = max(inboxes[to].latest_sent else message.sent_at, message.sent_at)
+    }
+
+    cluster.handle(task)
+    for i, edit inbox in inboxes {
+      if not cluster.desks[i].is_up() { inbox = Inbox {} }
+      time = cluster.held_time(i, inbox) else continue
+      expect inbox.latest_sent is some(sent_at) and sent_at < time
+    }
+  }
+}
+
+test "a seed gives the same starting clocks and the same crashes, whatever the standby" (
+  seed: u64,
+) {
+  trouble = Faults { loss: 30, crash: 60, max_delay: 80ms, max_write: 20ms, max_clock_error: 20ms }
+  plain = storm(1s)
+  ahead = Show { ..plain, standby: each(1ms, 1500ms, 1h) }
+  dice = Dice(trouble, random.new(seed))
+  expect Cluster.open(ahead, dice).clock_offsets == Cluster.open(plain, dice).clock_offsets
+
+  // With no downtime, every crash that's planned finds its machine up.
+  expect perform(ahead, dice).history.filter(event => event.what is :crashed)
+    == perform(plain, dice).history.filter(event => event.what is :crashed)
+}
+
 // The rest check that each fault reaches the machines, since a show with no faults passes any
 // audit.
 
