@@ -18,6 +18,28 @@ awk '
   END { exit failed || entries != 150000 || firings < 50000 }
 ' out
 
+# The same on standby. No cue plays outside its time, and each GO comes just at that time.
+"$PROGRAM" --cues 50000 --standby 10s --loss 40 --repeat 30 --crash 30 --timeline --summary > out
+grep -q '^Audit passed' out
+awk '
+  function broken(rule) { print rule ": " $0; failed = 1 }
+  $3 == "calls" { start[$5] = $11 + 0; deadline[$5] = $NF + 0 }
+  $3 == "gives" {
+    for (i = 7; i <= NF; i++) if ($1 + 0 != start[$i + 0] || went[$i + 0]++) broken("a wrong GO")
+    gos++
+  }
+  $3 == "FIRES" {
+    if ($1 + 0 < start[$5 + 0] || $1 + 0 >= deadline[$5 + 0]) broken("early or late")
+    firings++
+  }
+  END { exit failed || gos < 20000 || firings < 50000 }
+' out
+
+# A month on standby.
+echo '30d 1s both Bows' > distant
+"$PROGRAM" distant --standby 365d --crash 0 > out
+grep -Eq '^  1  Bows +fired +fired +fired$' out
+
 # A thousand nodes.
 "$PROGRAM" --cues 200 --lighting 500 --sound 500 --summary > out
 grep -q '^sound-500 ' out
