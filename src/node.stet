@@ -60,6 +60,7 @@ pub fn Node.receive(edit self, update: Update) {
 
   claim every number, cue in @held { update.cues.has(cue) or (old @held).get(number) == cue }
   claim every number, _ in old @held { @held.has(number) }
+  claim @asked_at == old @asked_at
 
   if update.bulletin.latest > @bulletin.latest { @bulletin = update.bulletin }
   @heard_time = max(@heard_time else update.sent_at, update.sent_at)
@@ -165,6 +166,13 @@ pub fn Node.step(edit self, now: Moment) -> Action {
   claim if result is :wait(pause)
       and (not @held.has(@next) or any listing in @bulletin.live { @lacks(listing, now) }) {
     @asked_at is some(asked_at) and pause <= @config.retry - (now - asked_at)
+  }
+
+  // Only a request starts the wait for a retry.
+  claim if result is :ask(_) {
+    @asked_at == now
+  } else {
+    @asked_at is none or @asked_at == old @asked_at
   }
 
   match copy @phase {
