@@ -20,11 +20,30 @@ Each run prints the nodes' logs, their totals and an audit. The last one's timel
     4.665s  sound-1     restarts
     4.669s  sound-1     logs cue 5 as in doubt
 
-A cue sheet has a line for each cue, in time order, such as `2.2s 800ms sound Thunder`: when it's called, how long it's good for, who it's for (`lighting`, `sound` or `both`) and what to do. `--help` lists the faults that you can set. The exit code is 0 if the audit passes, 1 if it fails, 2 for wrong input and 3 if output was lost.
+A cue sheet has a line for each cue, in time order, such as `2.2s 800ms sound Thunder`: when it's to play, how long it's good for, who it's for (`lighting`, `sound` or `both`) and what to do. `--help` lists the faults that you can set. The exit code is 0 if the audit passes, 1 if it fails, 2 for wrong input and 3 if output was lost.
+
+### Standby
+
+By default a cue only leaves the manager when it should already be playing, so any trouble just then costs it. `--standby` has the manager call each cue that long ahead, and give a GO at its time:
+
+    tmp/main examples/tempest.cues --lighting 1 --standby 2s --seed 88 --timeline
+
+In that run, cues 3 and 4 play on time with no GO, while the manager is down:
+
+    0.012s  manager     calls cue 2 for sound, to play at 1.000s, good until 3.000s
+    0.012s  manager     calls cue 3 for lighting, to play at 2.000s, good until 2.400s
+    0.214s  manager     calls cue 4 for sound, to play at 2.200s, good until 3.000s
+    1.000s  manager     gives GO for cue 2
+    1.014s  sound-1     FIRES cue 2: Wind rises
+    1.017s  manager     crashes
+    2.027s  lighting-1  FIRES cue 3: Lightning
+    2.211s  sound-1     FIRES cue 4: Thunder
+    2.777s  manager     restarts
 
 ## How it works
 
 - **Calling.** The manager numbers all the cues that are due and saves them together, and only then broadcasts them.
+- **Standby.** A cue is due `--standby` before its time. A node stands by with it until its own clock reads that time plus `--margin`, or until it gets any message that was sent at or after that time. A GO is just a heartbeat that's sent at that time, so a node can do without it. Meanwhile it keeps asking for any later cues that it lacks.
 - **Gaps.** Every message from the manager has a *bulletin*: its latest number, and the department and deadline of each cue that hasn't expired. A node asks the manager for all the cues of its own that it lacks, and repeats that every `--retry`. Even if the manager is down, it can pass the other department's cue without ever getting it, and skip its own on time.
 - **A lost final cue** is noticed from the bulletin that the manager sends every `--heartbeat`.
 - **Catching up.** A node logs a whole run of cues that it can skip or pass in one save.
@@ -35,14 +54,16 @@ To see the audit catch late cues and overlong waits when the clocks are worse th
 
     tmp/main --cues 200 --summary --delay 1s --clock-error 1s --margin 0s
 
+With `--standby 5s` as well, it catches early ones too.
+
 The rules are in src/node.stet and src/manager.stet. src/desk.stet and src/booth.stet put them in machines that can crash, and src/cluster.stet joins those with a network.
 
 ## Limits
 
 Two kinds of show are slow to simulate:
 
-- **Many thousands of cues that are live at once.** Every message lists every live cue, so time and memory grow with the square of their number. 20,000 that are called 30ms apart take about 15s, and 10,000 that are called 1us apart with `--write 0s --crash 0` take 2.5 GB. A single burst is cheaper, but one of 100,000 still takes a minute and 6 GB with the default faults.
-- **Shows that last for months.** Every heartbeat is simulated, so a year takes about 36s.
+- **Many thousands of cues that are live at once.** Every message lists every live cue, so time and memory grow with the square of their number. 20,000 that are called 30ms apart take about 15s, and 10,000 that are called 1us apart with `--write 0s --crash 0` take 2.5 GB. A single burst is cheaper, but one of 100,000 still takes a minute and 6 GB with the default faults. Cues on standby count as live, from when they're called, so `--cues 20000 --standby 365d` takes about 50s and 1.3 GB.
+- **Shows that last for months.** Every heartbeat is simulated, so a year takes about a minute, on standby or not.
 
 ## What's proved
 
@@ -50,20 +71,22 @@ Two kinds of show are slow to simulate:
 
 - No node fires a cue twice, or out of number order.
 - A cue that's logged as fired went off, and one that's logged as skipped or passed didn't. No entry changes. A node only logs a doubt about a cue whose intent it finds at a restart, and has no more doubts than crashes.
-- A running node takes in every cue that reaches it, and only waits for a cue that it lacks. It only goes idle when its saved log has every cue that it has heard of since it last started.
+- A node that holds its next cue saves its intent just when its clock or a message has shown that the time has come, unless it has to skip or pass the cue. It then fires, unless the cue's time has run out. It never asks to sleep past the time that its clock will show that, so it needs no GO.
+- While a node waits or stands by, it asks within each `--retry` for all the listed cues of its own that it lacks and could still play.
+- A running node takes in every cue that reaches it, and only waits for a cue that it lacks or is standing by with. It only goes idle when its saved log has every cue that it has heard of since it last started.
 - When a node saves skips or passes, that one save takes it to a cue of its own that it may yet fire, or past all that it has heard of. Each cue in the run could have been skipped or passed on its own.
 - The manager's messages only announce numbers that it has saved, and its saved number never goes back.
 
-**Of every simulated show,** whatever its sheet, faults and seed, by the sheet's deadlines and the manager's clock (src/rules.stet):
+**Of every simulated show,** whatever its sheet, standby, faults and seed, by the sheet's times and the manager's clock (src/rules.stet):
 
-- The manager never saves a cue before its time on the sheet.
+- The manager never saves a cue more than `--standby` before its time on the sheet.
 - Each cue in a message is the sheet's cue of that number, even after the manager crashes. A bulletin has the sheet's departments and deadlines, and leaves out no cue up to its latest number that hasn't expired.
 - A node only fires its own department's cues, with the sheet's instruction, and only passes the other's.
 - A node only asks and waits for its own department's cues, however bad its clock is.
 - A node only skips a cue that has expired, or one of its own that will within `--margin` plus `--clock-error`.
-- If `--margin` is at least `--clock-error`, no cue plays at or after its deadline, and no node waits past the deadline of its next cue, once it has heard of it. Time spent down or saving isn't waiting.
+- If `--margin` is at least `--clock-error`, no cue plays before its time on the sheet, or at or after its deadline, and no node waits past the deadline of its next cue, once it has heard of it. Standing by is waiting, but time spent down or saving isn't.
 
-**Of the command:** the simulation gets exactly the nodes, margin, intervals and faults that the options give. The audit is given that show's whole history, and a run only exits with 0 if the audit finds nothing.
+**Of the command:** the simulation gets exactly the nodes, margin, standby, intervals and faults that the options give. The audit is given that show's whole history, and a run only exits with 0 if the audit finds nothing.
 
 The proofs stop at the assumptions under "How it works". Those about firings, log entries, requests and waits in a show speak of the events that the simulator records. They don't say that any cue gets played: a show in which every cue arrives too late meets them all, and passes the audit, so read a run's totals for its skips.
 
@@ -73,6 +96,7 @@ The proofs stop at the assumptions under "How it works". Those about firings, lo
 - That the simulator records each firing, log entry, request and wait, and keeps a desk's disk across a restart.
 - That the simulator really makes each fault, at the rate and over the range that it's given, for every machine and every kind of message, and that it keeps to `--heartbeat` and `--retry`.
 - That the manager saves all the cues that are due together and calls them in order, and that a run's save takes no longer than any other. These are tested on generated bursts and backlogs.
+- That the simulator wakes a desk on standby as soon as its clock or a message shows that the time has come, that each GO is given when it should be, and that a seed's clocks and crashes don't depend on the standby. These are tested on generated shows and faults.
 - The options' defaults, `--seed` and `--cues`, the cue sheet's reader, the report and the audit itself. These are tested by examples.
 
-Every run is also audited against the cue sheet, for the first eight rules in NOTES.md. The audit doesn't see saves, so it can't check the ninth.
+Every run is also audited against the cue sheet, for rules 1 to 8 and 10 in NOTES.md. The audit doesn't see saves or what a desk holds, so it can't check rules 9 and 11.

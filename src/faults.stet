@@ -35,7 +35,7 @@ pub fn Dice.clock_offset(edit self) -> Duration {
   @up_to(@faults.max_clock_error * 2) - @faults.max_clock_error
 }
 
-// Returns how long after a cue is called a machine crashes, if it does. Crashes at random times
+// Returns how long after a cue's time a machine crashes, if it does. Crashes at random times
 // would seldom hit the few milliseconds that matter, so half are aimed at the time that it takes to
 // save the cue, deliver it, and save an intent and an outcome.
 pub fn Dice.crash_delay(edit self, lifetime: Duration) -> Duration? {
