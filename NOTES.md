@@ -15,6 +15,8 @@ None.
 9. **One save for a run.** A run of cues that a node can already skip or pass holds up its next cue by one save at most, however long the run is.
 10. **Never early.** No cue plays before its time on the sheet, as long as the clocks are within the margin, whatever happens to messages and whenever a crash falls.
 11. **No GO needed.** A node that has its next cue, and stays up, needs no further message to play it. It begins to fire as soon as it's sure of the time and isn't saving, unless it has to skip the cue by then.
+12. **Unplugged is cut off.** No message that's sent to or by a node while it's unplugged ever arrives.
+13. **Only when asked.** `--unplug` has no effect on a run that doesn't give it, not even on the random draws.
 
 ## Other rules
 - A cue is due to be called `--standby` before its time on the sheet, but not before 0s. Its lifetime counts from its time on the sheet. If the manager is down when it's due, it calls the cue when it's back, with the same deadline, even if that has passed.
@@ -29,7 +31,12 @@ None.
 - A run stops at the first cue that the node would fire, must stand by with or must still wait for, and no cue is skipped sooner to join one. A cue that expires while its intent is being saved starts a run. A firing's outcome and a doubt each have a save of their own.
 - A save takes as long whatever it holds, and a crash leaves all of it or none.
 - A desk is waiting for a cue if that's the next one to log, it has heard of it since it last started, and it isn't saving. That includes standing by. The audit fails any such wait that goes past the deadline on the manager's clock, even if the cause is a clock that's slower than the margin allows.
-- Losses and crashes stop at the show's last deadline, and the run goes on until every log is complete. So even `--loss 100` ends, with every cue logged and none fired.
+- Random losses and crashes stop at the show's last deadline, and the run goes on until every log is complete. So even `--loss 100` ends, with every cue logged and none fired.
+- A node is unplugged from FROM up to but not including TO, even past the last deadline. A desk that has missed the end of the show completes its log from the first heartbeat at or after TO.
+- Only the time that a message is sent decides whether the cable loses it. So an unplugged manager still answers a request that was on its way, and the answer is lost. It still calls cues and gives GOs too.
+- The timeline shows the cable's losses as it shows random ones. It always has `is unplugged` at FROM and `is plugged back in` at TO, ahead of anything else at that instant, even if the node is down or the show is over.
+- An unplugged node stays up, keeps what it holds and isn't told. That isn't a crash, and no crash or restart ends it. A seed plans the same crashes, and gives the same starting clocks, with or without `--unplug`.
+- `--unplug` takes a node's name exactly as the report gives it, and times with no spaces, as on the sheet. If it's given twice, the last one counts, as with every other option.
 - Half of the crashes are aimed at the moments just after a cue's time on the sheet, and the rest fall anywhere in its lifetime. A seed plans the same crashes, and gives the same starting clocks, whatever the standby. A node's clock gets a new error at each restart.
 - A line of a sheet may end with LF, CR LF, CR or any of Unicode's other line endings. Blank lines and lines that start with `#` are ignored.
 - A time or a lifetime, in a sheet or an option, is at most a year, and `--write` times the number of cues is at most 1,000 years. That keeps arithmetic on times exact.
