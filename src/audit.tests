@@ -1,6 +1,7 @@
 import random
-import ./faults { Dice, Faults, Percent }
+import ./faults { Dice, Faults, Outage, Percent }
 import ./helpers { at, cue }
+import ./history { Machine }
 import ./history { Happening }
 import ./protocol { Department, Target }
 
@@ -130,11 +131,20 @@ data Trial {
   retry: u8,
   heartbeat: u8,
   standby: u8,
+  unplugged_at: u8,
+  unplugged_for: u8,
 }
 
 type Brief = Int where 0 <= it <= 20
 
 fn ms(count: Int) -> Duration { count * 1ms }
+
+// The stretch is scaled so that it may begin or end after the show does.
+fn each_outage(trial: Trial) -> Outage? {
+  machine = try each(none, some(Machine.booth), some(Machine.desk(0)))
+  from = at(ms(trial.unplugged_at) * 4)
+  Outage { machine, from, to: from + ms(trial.unplugged_for) * 8 + 1ms }
+}
 
 test "no show breaks a rule, whatever goes wrong" (trial: Trial, seed: u64) {
   var calls = List<Call>(), now = at(0s)
@@ -161,6 +171,7 @@ test "no show breaks a rule, whatever goes wrong" (trial: Trial, seed: u64) {
     max_write: ms(trial.write),
     max_downtime: ms(trial.downtime),
     max_clock_error: ms(trial.clock_error),
+    outage: each_outage(trial),
   }
 
   performance = cluster.perform(show, Dice(trouble, random.new(seed)))

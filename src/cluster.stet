@@ -2,7 +2,7 @@
 import ./agenda { Agenda }
 import ./booth { Booth }
 import ./desk { Desk }
-import ./faults { Dice }
+import ./faults { Dice, Outage }
 import ./history { Event, Happening, Machine }
 import ./node { Config }
 import ./protocol { Cue, CueNumber, Request, Update }
@@ -30,7 +30,7 @@ type Task =
 
 type Cluster {
   show: read Show,
-  last_deadline: Moment,  // From then on nothing is lost or crashes, so that the logs can finish.
+  last_deadline: Moment,  // Random losses and crashes stop then, so that the logs can finish.
   dice: Dice,
   agenda: Agenda<Task>,
   booth: Booth = Booth(),
@@ -318,7 +318,8 @@ fn Cluster.send_heartbeat(edit self) {
   cue_count = @show.calls.size
   all_have_logged = @desks.all(each => each.journal.outcomes.size == cue_count)
   all_are_up = @booth.is_up() and @desks.all(each => each.is_up())
-  all_will_hear = @is_calm() and all_are_up and @booth.saved.latest == cue_count
+  all_will_hear =
+    @is_calm() and all_are_up and @booth.saved.latest == cue_count and @outage_now() is none
   if not (all_have_logged or all_will_hear) { @agenda.add(@show.heartbeat, :heartbeat) }
 }
 
@@ -337,7 +338,7 @@ fn Cluster.broadcast(edit self, update: Update) {
 fn Cluster.send_update(edit self, to: Size, update: Update) {
   proved require is_true_update(update, @show.calls, @agenda.now)
 
-  is_delivered = @transmit(:update_arrives(to, update))
+  is_delivered = @transmit(to, :update_arrives(to, update))
   if not is_delivered and not update.cues.is_empty() {
     @note(:desk(to), :lost_cues(update.cues.map(cue => cue.number)))
   }
@@ -348,16 +349,26 @@ fn Cluster.send_request(edit self, from: Size, request: Request) {
     and every number in request.missing { is_right_request(@show.calls.get(number - 1), config) }
 
   @note(:desk(from), :asked(request.missing))
-  if not @transmit(:request_arrives(from, request)) { @note(:desk(from), :lost_request) }
+  if not @transmit(from, :request_arrives(from, request)) { @note(:desk(from), :lost_request) }
 }
 
-// This is the network. It returns false if it loses the message.
-fn Cluster.transmit(edit self, arrival: Task) -> Bool {
+// This is the network between the booth and a desk. It returns false if it loses the message.
+fn Cluster.transmit(edit self, index: Size, arrival: Task) -> Bool {
   proved require is_true_task(arrival, @show, @agenda.now)
+
+  if @outage_now() is some(outage)
+      and (outage.machine is :booth or outage.machine == :desk(index)) {
+    return false
+  }
 
   if not @is_calm() and @dice.loses_message() { return false }
   for delay in @dice.deliveries() { @agenda.add(delay, arrival) }
   true
+}
+
+fn Cluster.outage_now(self) -> Outage? {
+  outage = try @dice.faults.outage
+  if outage.from <= @agenda.now < outage.to { outage } else { none }
 }
 
 fn Cluster.is_calm(self) -> Bool { @agenda.now >= @last_deadline }

@@ -516,3 +516,57 @@ test "no machine crashes from the last deadline on" (seed: u64) {
   events = perform(storm(1s), Dice(Faults { crash: 100, max_delay: 2s }, random.new(seed))).history
   expect events.all(event => event.what is not :crashed or event.at < at(3s))
 }
+
+fn unplugged(machine: Machine, from: Duration, to: Duration) -> Outage {
+  Outage { machine, from: at(from), to: at(to) }
+}
+
+test "a pulled cable loses every kind of message to or from its machine, and no other's" {
+  message = each(Message.all)
+  cut_off = unplugged(each(Machine.booth, :desk(0)), 0s, 1us)
+  expect arrivals(message, Faults { repeat: 100, max_delay: 1s, outage: cut_off }) == []
+  expect arrivals(message, Faults { outage: unplugged(:desk(1), 0s, 1h) }) == List.filled(1000, 0s)
+}
+
+test "messages that are on their way when the cable is pulled still arrive, repeats and all" {
+  message = each(Message.all)
+  trouble = Faults { repeat: 100, max_delay: 1s }
+  outage = unplugged(each(Machine.booth, :desk(0)), 1us, 1h)
+  expect arrivals(message, Faults { ..trouble, outage }) == arrivals(message, trouble)
+}
+
+test "a cable is out from its first instant up to its last, through crashes and restarts" {
+  outage = unplugged(each(Machine.booth, :desk(0)), 10m, 20m)
+  trouble = Faults { crash: each(0, 100), outage }
+  events = perform(slow_show(10s), Dice(trouble, random.new(1))).history
+  calls = times_of(events, :booth, what => what is :called(_))
+  losses = times_of(events, :desk(0), what => what is :lost_cues(_))
+  expect losses.all(time => at(10m) <= time < at(20m))
+  if trouble.crash == 0 { expect losses == calls[10..20] }
+
+  firings = times_of(events, :desk(0), what => what is :fired(_))
+  expect not firings.any(time => at(10m) <= time < at(20m))
+}
+
+test "a cable that's out past the last deadline holds up the log until the next heartbeat" {
+  (to, heard) = each((3s, 3s), (3s + 1us, 3.1s), (59.95s, 1m), (1m, 1m))
+  outage = unplugged(each(Machine.booth, :desk(0)), 0s, to)
+  events = perform(storm(1s), Dice(Faults { outage }, random.new(1))).history
+  expect times_of(events, :desk(0), what => what is :logged(_, :skipped_missing))
+    == List.filled(3, at(heard))
+}
+
+test "a seed gives the same starting clocks and the same crashes, with or without a pulled cable" (
+  seed: u64,
+) {
+  show = storm(1s)
+  trouble = Faults { loss: 30, crash: 60, max_delay: 80ms, max_write: 20ms, max_clock_error: 20ms }
+  outage = unplugged(each_machine(), each(0s, 1.5s), 2.5s)
+  plain = Dice(trouble, random.new(seed))
+  pulled = Dice(Faults { ..trouble, outage }, random.new(seed))
+  expect Cluster.open(show, pulled).clock_offsets == Cluster.open(show, plain).clock_offsets
+
+  // With no downtime, every crash that's planned finds its machine up.
+  expect perform(show, pulled).history.filter(event => event.what is :crashed)
+    == perform(show, plain).history.filter(event => event.what is :crashed)
+}

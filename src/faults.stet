@@ -1,8 +1,12 @@
 // What goes wrong in the simulated theater, and the dice that decide when.
 import random
+import ./history { Machine }
 import ./sheet { Span }
 
 pub type Percent = Int where 0 <= it <= 100
+
+// A stretch for which one machine is unplugged, up to but not including `to`.
+pub data Outage { machine: Machine, from: Moment, to: Moment } where from < to
 
 // The defaults are a perfect world.
 pub data Faults {
@@ -13,6 +17,7 @@ pub data Faults {
   max_clock_error: Span = 0s,
   crash: Percent = 0,  // For each machine and each cue.
   max_downtime: Span = 0s,
+  outage: Outage? = none,
 }
 
 pub type Dice { pub readonly faults: Faults, rng: random.Rng }
