@@ -27,6 +27,8 @@ type Task =
   | resume(Machine, timer: Int)
   | crash(Machine)
   | restart(Machine)
+  | unplug(Machine)
+  | plug_in(Machine)
 
 type Cluster {
   show: read Show,
@@ -129,6 +131,7 @@ fn Cluster.open(show: Show, take dice: Dice) -> Cluster {
     clock_offsets,
   }
 
+  cluster.plan_outage()
   cluster.plan_crashes()
   cluster.run_booth()
   cluster.send_heartbeat()
@@ -170,6 +173,8 @@ fn Cluster.handle(edit self, task: Task) {
     :resume(machine, timer) => if @timers.get(machine) == timer { @resume(machine) }
     :crash(machine) => if @is_up(machine) and not @is_calm() { @crash(machine) }
     :restart(machine) => @restart(machine)
+    :unplug(machine) => @note(machine, :unplugged)
+    :plug_in(machine) => @note(machine, :plugged_in)
   }
 }
 
@@ -180,6 +185,14 @@ fn Cluster.changes_nothing(self, to: Size, update: Update) -> Bool {
   update.cues.is_empty()
     and update.bulletin.latest <= @desks[to].heard_of()
     and @agenda.now < @show.calls[number - 1].at
+}
+
+// These go on the agenda before anything else, so that each comes first at its instant. They only
+// make a record, since the network goes by the time.
+fn Cluster.plan_outage(edit self) {
+  outage = @dice.faults.outage else return
+  @agenda.add(outage.from - @agenda.now, :unplug(outage.machine))
+  @agenda.add(outage.to - @agenda.now, :plug_in(outage.machine))
 }
 
 fn Cluster.plan_crashes(edit self) {

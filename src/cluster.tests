@@ -570,3 +570,28 @@ test "a seed gives the same starting clocks and the same crashes, with or withou
   expect perform(show, pulled).history.filter(event => event.what is :crashed)
     == perform(show, plain).history.filter(event => event.what is :crashed)
 }
+
+// Calls, GOs and half of the crashes and restarts fall on whole seconds here.
+test "unplugging and plugging in are each on record once, ahead of all else at that instant" (
+  seed: u64,
+) {
+  machine = each_machine()
+  (from, to) = each((0s, 1s), (1s, 2s), (2s, 1m), (1m, 2m))
+  show = Show { ..storm(1s), standby: each(0s, 1s) }
+  trouble = Faults { crash: 70, outage: unplugged(machine, from, to) }
+  events = perform(show, Dice(trouble, random.new(seed))).history
+  pulled = Event { at: at(from), machine, what: :unplugged }
+  back = Event { at: at(to), machine, what: :plugged_in }
+  expect events.filter(event => event.what is :unplugged | :plugged_in) == [pulled, back]
+  expect events.first_where(event => event.at >= at(from)) == pulled
+  expect events.first_where(event => event.at >= at(to)) == back
+}
+
+test "a cable makes no difference to a show until it's pulled" (seed: u64) {
+  from = each(1.5s, 2.1s, 1m)
+  trouble = Faults { loss: 30, crash: 30, max_delay: 80ms, max_write: 20ms, max_downtime: 1s }
+  outage = unplugged(each_machine(), from, 2m)
+  plain = perform(storm(1s), Dice(trouble, random.new(seed))).history
+  pulled = perform(storm(1s), Dice(Faults { ..trouble, outage }, random.new(seed))).history
+  expect pulled.filter(event => event.at < at(from)) == plain.filter(event => event.at < at(from))
+}

@@ -19,3 +19,5 @@ pub type Happening =
   | lost_request                // It was on its way from this machine.
   | crashed
   | restarted
+  | unplugged
+  | plugged_in

@@ -104,6 +104,8 @@ fn describe(show: Show, what: Happening) -> Text? {
     :lost_request => "has its request lost on the network"
     :crashed => "crashes"
     :restarted => "restarts"
+    :unplugged => "is unplugged"
+    :plugged_in => "is plugged back in"
   }
 }
 

@@ -18,6 +18,8 @@ test "the timeline names each kind of trouble, and who had it" {
     Event { at: at(1m), machine: :booth, what: :resent([1, 3]) },
     Event { at: at(1m), machine: :desk(2), what: :crashed },
     Event { at: at(1m), machine: :desk(2), what: :restarted },
+    Event { at: at(1m), machine: :booth, what: :unplugged },
+    Event { at: at(61s), machine: :booth, what: :plugged_in },
   ]
   expected = """
        time  node        event
@@ -27,6 +29,8 @@ test "the timeline names each kind of trouble, and who had it" {
     60.000s  manager     resends cues 1, 3
     60.000s  sound-1     crashes
     60.000s  sound-1     restarts
+    60.000s  manager     is unplugged
+    61.000s  manager     is plugged back in
 
     """
   expect timeline(show_for([:lighting, :lighting, :sound]), events) == expected
