@@ -1,8 +1,7 @@
 import random
 import ./faults { Dice, Faults, Outage, Percent }
 import ./helpers { at, cue }
-import ./history { Machine }
-import ./history { Happening }
+import ./history { Happening, Machine }
 import ./protocol { Department, Target }
 
 // Judges one desk's part in a show whose one cue is called at 1s, and expires at 2s.

@@ -9,6 +9,7 @@ import ./faults { Dice, Faults, Percent }
 import ./node { Config }
 import ./report
 import ./sheet { Call, Span }
+import ./unplug { Unplug }
 
 const default_cue_count = 12
 
@@ -20,6 +21,8 @@ type Interval = Duration where 0s < it <= sheet.year, "has to be above 0s, and a
 // Delivers a show's cues to lighting and sound nodes on a simulated network, and audits the result.
 // Each line of SHEET is a cue, as in "1m30s 2s sound Thunder": its time, its lifetime, its
 // department (lighting, sound or both) and its instruction.
+// With --unplug, every message that's sent to or by NODE from FROM up to TO is lost. NODE is
+// manager or a desk's name, and the times are on the manager's clock.
 data Options {
   sheet: cli.File?,
   cues: Size?,                  // with no SHEET, how many cues to make up (default: 12)
@@ -33,6 +36,7 @@ data Options {
   write: Span = 20ms,           // the longest that a save takes
   crash: Percent = 15,          // the chance that a node crashes, for each cue
   downtime: Span = 2s,          // the longest that a restart takes
+  unplug: Unplug?,              // pull a node's cable, as in sound-1:1.5s-3.5s
   clock_error: Span = 20ms,     // how far a node's clock may really be off
   margin: Span?,                // how far nodes assume it may be (default: --clock-error)
   heartbeat: Interval = 200ms,  // how often the manager announces its latest cue
@@ -47,7 +51,8 @@ Options is cli.Cli {
   sheet as "SHEET",
   loss as "--loss PERCENT",
   repeat as "--repeat PERCENT",
-  crash as "--crash PERCENT"
+  crash as "--crash PERCENT",
+  unplug as "--unplug NODE:FROM-TO"
 }
 
 fn Options.calls(self, edit rng: random.Rng) -> List<Call> {
@@ -60,7 +65,7 @@ fn Options.nodes(self) -> List<Config> {
   List.filled(@lighting, config) + List.filled(@sound, Config { ..config, department: :sound })
 }
 
-fn Options.faults(self) -> Faults {
+fn Options.faults(self, show: Show) -> Faults {
   Faults {
     loss: @loss,
     repeat: @repeat,
@@ -69,6 +74,7 @@ fn Options.faults(self) -> Faults {
     max_clock_error: @clock_error,
     crash: @crash,
     max_downtime: @downtime,
+    outage: @unplug?.outage(show),
   }
 }
 
@@ -135,7 +141,11 @@ fn main() -> u8 {
     standby: options.standby,
   }
 
-  performance = cluster.perform(show, Dice(options.faults(), rng))
+  trouble = options.faults(show) catch problem {
+    return io.report(2, "cues: --unplug: {system.unquoted_line(problem.message)}")
+  }
+
+  performance = cluster.perform(show, Dice(trouble, rng))
   violations = audit.find_violations(show, options.clock_error, performance.history)
 
   var sections = List<Text>()

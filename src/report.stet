@@ -3,10 +3,12 @@ import unicode
 import ./audit { Violation }
 import ./cluster { Show }
 import ./desk { Desk }
-import ./history { Event, Happening }
+import ./history { Event, Happening, Machine }
 import ./journal { Outcome }
 import ./protocol { CueNumber }
 import ./sheet { curtain_up }
+
+const booth_name = "manager"
 
 // A desk's name counts the desks of its own department, as in "sound-2".
 fn desk_names(show: Show) -> List<Text> {
@@ -16,6 +18,11 @@ fn desk_names(show: Show) -> List<Text> {
     counts.increment(department)
     "{department}-{counts[department]}"
   })
+}
+
+pub fn machine_named(show: Show, name: Str) -> Machine? {
+  if name == booth_name { return :booth }
+  :desk(try desk_names(show).find_where(each => each == name))
 }
 
 table label(outcome: Outcome) -> Str {
@@ -78,7 +85,7 @@ pub fn timeline(show: Show, events: [Event]) -> Text {
   for event in events {
     description = describe(show, event.what) else continue
     name: Text = match event.machine {
-      :booth => "manager"
+      :booth => booth_name
       :desk(index) => names[index]
     }
 

@@ -61,7 +61,7 @@ fn parse_call(line: Str) -> Call {
   }
 }
 
-fn parse_span(word: Str) -> Span {
+pub fn parse_span(word: Str) -> Span {
   duration = time.parse_duration(word) else fail Problem.bad_time
   Span.of(duration) else fail Problem.bad_time
 }

@@ -1,0 +1,34 @@
+// The value of --unplug, which names a node and a stretch of time, as in "sound-1:1.5s-3.5s".
+import ./cluster { Show }
+import ./faults { Outage }
+import ./report
+import ./sheet { Span, curtain_up }
+
+pub data Unplug { node: Text, from: Span, to: Span }
+
+pub Unplug is Shown {
+  fn text(self) -> Text { "{@node}:{@from}-{@to}" }
+}
+
+pub Unplug is FromText {
+  misfit = "has to look like sound-1:1.5s-3.5s, with each time from 0s to a year"
+
+  fn read(text: Str) -> Unplug? {
+    // A duration may have spaces in it, but a time on the sheet is one word.
+    if text.words().first() != text { return none }
+    (node, some(stretch)) = text.cut(':') else return none
+    (from, some(to)) = stretch.cut('-') else return none
+    Unplug { node, from: sheet.parse_span(from), to: sheet.parse_span(to) } catch _ { none }
+  }
+}
+
+pub table Problem | message: Str {
+  no_such_node    | "the show has no such node"
+  no_stretch      | "TO has to be after FROM"
+}
+
+pub fn Unplug.outage(self, show: Show) -> Outage {
+  machine = report.machine_named(show, @node) else fail Problem.no_such_node
+  if @to <= @from { fail Problem.no_stretch }
+  Outage { machine, from: curtain_up() + @from, to: curtain_up() + @to }
+}
