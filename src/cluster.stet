@@ -331,9 +331,15 @@ fn Cluster.send_heartbeat(edit self) {
   cue_count = @show.calls.size
   all_have_logged = @desks.all(each => each.journal.outcomes.size == cue_count)
   all_are_up = @booth.is_up() and @desks.all(each => each.is_up())
-  all_will_hear =
-    @is_calm() and all_are_up and @booth.saved.latest == cue_count and @outage_now() is none
-  if not (all_have_logged or all_will_hear) { @agenda.add(@show.heartbeat, :heartbeat) }
+  is_last_word = @is_calm() and all_are_up and @booth.saved.latest == cue_count
+  if all_have_logged { return }
+  if not is_last_word { return @agenda.add(@show.heartbeat, :heartbeat) }
+
+  // Every desk will hear this one unless it's cut off. Then the next heartbeat that's any use is
+  // the first one after the outage, which may be a year away.
+  outage = @outage_now() else return
+  beats = (outage.to - @agenda.now).micros().ceil_div(@show.heartbeat.micros())
+  @agenda.add(@show.heartbeat * beats, :heartbeat)
 }
 
 fn Cluster.repair(edit self, index: Size, request: Request) {

@@ -549,7 +549,7 @@ test "a cable is out from its first instant up to its last, through crashes and 
 }
 
 test "a cable that's out past the last deadline holds up the log until the next heartbeat" {
-  (to, heard) = each((3s, 3s), (3s + 1us, 3.1s), (59.95s, 1m), (1m, 1m))
+  (to, heard) = each((3s, 3s), (3s + 1us, 3.1s), (59.95s, 1m), (1m, 1m), (sheet.year, sheet.year))
   outage = unplugged(each(Machine.booth, :desk(0)), 0s, to)
   events = perform(storm(1s), Dice(Faults { outage }, random.new(1))).history
   expect times_of(events, :desk(0), what => what is :logged(_, :skipped_missing))

@@ -40,6 +40,21 @@ echo '30d 1s both Bows' > distant
 "$PROGRAM" distant --standby 365d --crash 0 > out
 grep -Eq '^  1  Bows +fired +fired +fired$' out
 
+# A cable that's out for most of a long, rough show. The desk gets nothing once the messages that were
+# on their way have landed, and its log is still completed.
+"$PROGRAM" --cues 50000 --unplug sound-1:1h-12h --loss 40 --repeat 30 --timeline --summary > out
+grep -q '^Audit passed' out
+awk '
+  $2 == "sound-1" && $3 == "FIRES" { firings[($1 + 0 >= 3604) + ($1 + 0 >= 43200)]++ }
+  $2 == "sound-1" && $3 == "logs" { entries++ }
+  END { exit firings[0] < 500 || firings[1] > 0 || firings[2] < 500 || entries != 50000 }
+' out
+
+# A cable that's out for a year after the show, with a thousand heartbeats a second.
+"$PROGRAM" --unplug manager:0s-365d --heartbeat 1ms --timeline > out
+grep -Eq '^31536000.000s +manager +is plugged back in$' out
+grep -Eq '^sound-1 +[0-9]+ +0 +0 +0 +12 +0$' out
+
 # A thousand nodes.
 "$PROGRAM" --cues 200 --lighting 500 --sound 500 --summary > out
 grep -q '^sound-500 ' out
