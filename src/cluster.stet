@@ -6,7 +6,7 @@ import ./faults { Dice, Outage }
 import ./history { Event, Happening, Machine }
 import ./node { Config }
 import ./protocol { Cue, CueNumber, Request, Update }
-import ./rules { is_own, is_right_entry, is_right_request, keeps_rules }
+import ./rules { is_own, is_right_entry, is_right_request, is_unplugged, keeps_rules }
 import ./sheet { Call, Span, curtain_up }
 import ./truth { is_true_update }
 
@@ -23,7 +23,7 @@ type Task =
   | heartbeat
   | go(List<CueNumber>)
   | update_arrives(to: Size, Update)
-  | request_arrives(from: Size, Request)
+  | request_arrives(from: Size, Request, sent_at: Moment)
   | resume(Machine, timer: Int)
   | crash(Machine)
   | restart(Machine)
@@ -66,11 +66,31 @@ type Cluster {
   }
   claim every offset in @clock_offsets { offset.abs() <= @dice.faults.max_clock_error }
 
+  // No message that was sent to or by an unplugged machine is on its way.
+  claim every task: Task {
+    if @agenda.has(task) { not is_cut_off(task, @dice.faults.outage) }
+  }
+
   // A timer that has been set stays on the agenda.
   claim every method { @agenda.keeps_all_of(old @agenda) }
 
 spec fn is_true_task(task: Task, show: Show, now: Moment) -> Bool {
   if task is :update_arrives(_, update) { is_true_update(update, show.calls, now) }
+}
+
+// If a task is a message, returns the desk that it's to or from, and when it was sent. The booth is
+// always at the other end.
+spec fn sending(task: Task) -> (Size, Moment)? {
+  match task {
+    :update_arrives(to, update) => (to, update.sent_at)
+    :request_arrives(from, _, sent_at) => (from, sent_at)
+    else => none
+  }
+}
+
+spec fn is_cut_off(task: Task, outage: Outage?) -> Bool {
+  (index, sent_at) = sending(task) else return false
+  is_unplugged(:booth, sent_at, outage) or is_unplugged(:desk(index), sent_at, outage)
 }
 
 // Returns the deadline of the cue that a desk is waiting for, if its clock is good enough to keep
@@ -112,6 +132,7 @@ pub fn perform(show: Show, take dice: Dice) -> Performance {
   var cluster = Cluster.open(show, dice)
   while cluster.agenda.advance() is some(task) {
     invariant every i in 0..cluster.desks.size { cluster.will_wake(i) and cluster.awaits_own(i) }
+    invariant cluster.dice.faults == (old dice).faults
 
     cluster.handle(task)
   }
@@ -141,6 +162,9 @@ fn Cluster.open(show: Show, take dice: Dice) -> Cluster {
 fn Cluster.handle(edit self, task: Task) {
   proved require is_true_task(task, @show, @agenda.now)
 
+  // **Unplugged is cut off.** Every message arrives here, and none was sent through a pulled cable.
+  proved require not is_cut_off(task, @dice.faults.outage)
+
   // No wait is overdue, and each has a timer on the agenda, unless this task is that timer.
   proved require every i in 0..@desks.size {
     if @awaited_deadline(i) is some(deadline) { @agenda.now <= deadline }
@@ -169,7 +193,7 @@ fn Cluster.handle(edit self, task: Task) {
       @desks[to].receive(update)
       @run_desk(to)
     }
-    :request_arrives(from, request) => @repair(from, request)
+    :request_arrives(from, request, _) => @repair(from, request)
     :resume(machine, timer) => if @timers.get(machine) == timer { @resume(machine) }
     :crash(machine) => if @is_up(machine) and not @is_calm() { @crash(machine) }
     :restart(machine) => @restart(machine)
@@ -350,12 +374,14 @@ fn Cluster.repair(edit self, index: Size, request: Request) {
 
 fn Cluster.broadcast(edit self, update: Update) {
   proved require is_true_update(update, @show.calls, @agenda.now)
+  proved require update.sent_at == @agenda.now
 
   for index in 0..@desks.size { @send_update(index, update) }
 }
 
 fn Cluster.send_update(edit self, to: Size, update: Update) {
   proved require is_true_update(update, @show.calls, @agenda.now)
+  proved require update.sent_at == @agenda.now
 
   is_delivered = @transmit(to, :update_arrives(to, update))
   if not is_delivered and not update.cues.is_empty() {
@@ -368,12 +394,17 @@ fn Cluster.send_request(edit self, from: Size, request: Request) {
     and every number in request.missing { is_right_request(@show.calls.get(number - 1), config) }
 
   @note(:desk(from), :asked(request.missing))
-  if not @transmit(from, :request_arrives(from, request)) { @note(:desk(from), :lost_request) }
+  is_delivered = @transmit(from, :request_arrives(from, request, @agenda.now))
+  if not is_delivered { @note(:desk(from), :lost_request) }
 }
 
 // This is the network between the booth and a desk. It returns false if it loses the message.
 fn Cluster.transmit(edit self, index: Size, arrival: Task) -> Bool {
   proved require is_true_task(arrival, @show, @agenda.now)
+  proved require sending(arrival) == (index, @agenda.now)
+
+  // Once the random losses have stopped, a pulled cable is all that can lose a message.
+  claim if @is_calm() { result == not is_cut_off(arrival, @dice.faults.outage) }
 
   if @outage_now() is some(outage)
       and (outage.machine is :booth or outage.machine == :desk(index)) {

@@ -231,7 +231,7 @@ test "a repair goes to the desk that asked, and is on record" {
   var cluster = idle_cluster(show, Faults {})
   cluster.booth.begin_call(show.calls, at(0s))
   _ = cluster.booth.finish_write(at(0s))
-  cluster.handle(:request_arrives(1, Request { missing: [1] }))
+  cluster.handle(:request_arrives(1, Request { missing: [1] }, at(0s)))
   expect cluster.history == [Event { at: at(0s), machine: :booth, what: :resent([1]) }]
   expect cluster.agenda.advance() == :update_arrives(1, update([cue(1, 120ms)], carrying: [1]))
   expect cluster.agenda.advance() is none
@@ -352,13 +352,13 @@ fn arrivals(message: Message, trouble: Faults) -> List<Duration> {
         cluster.desks[0] = Desk(show.nodes[0])
         cluster.handle(:update_arrives(0, update([cue(1, 120ms)])))
       }
-      :repair => cluster.handle(:request_arrives(0, Request { missing: [1] }))
+      :repair => cluster.handle(:request_arrives(0, Request { missing: [1] }, at(0s)))
     }
   }
 
   var times = List<Duration>()
   while cluster.agenda.advance() is some(task) {
-    if task is :update_arrives(0, _) | :request_arrives(0, _) {
+    if task is :update_arrives(0, _) | :request_arrives(0, _, _) {
       times.push(cluster.agenda.now - at(0s))
     }
   }
@@ -426,7 +426,9 @@ test "a manager that has crashed sends nothing, and a save that it lost is gone"
   cluster.handle(:crash(:booth))
   expect cluster.booth.finish_write(at(0s)) is none
 
-  cluster.handle(each(Task.heartbeat, :go([1]), :request_arrives(0, Request { missing: [1] })))
+  cluster.handle(
+    each(Task.heartbeat, :go([1]), :request_arrives(0, Request { missing: [1] }, at(0s)))
+  )
   while cluster.agenda.advance() is some(task) { expect task is not :update_arrives(_, _) }
 }
 

@@ -86,6 +86,7 @@ spec fn is_as_asked(options: Options, show: Show, trouble: Faults) -> Bool {
     and trouble.max_clock_error == options.clock_error
     and trouble.crash == options.crash
     and trouble.max_downtime == options.downtime
+    and unplug.is_as_asked(options.unplug, trouble.outage, show)
     and show.standby == options.standby
     and show.heartbeat == options.heartbeat
     and show.nodes.size == options.lighting + options.sound

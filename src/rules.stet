@@ -1,7 +1,8 @@
 // The rules that every event of a show is proved to keep, judged by the cue sheet and the manager's
 // clock. The audit checks them again as the program runs, and shares no code with these.
 import ./cluster { Show }
-import ./history { Event }
+import ./faults { Outage }
+import ./history { Event, Machine }
 import ./journal { Outcome }
 import ./node { Config }
 import ./protocol { Cue }
@@ -64,6 +65,11 @@ spec fn is_right_wait(line: Call?, config: Config, until: Moment, clock_error: D
 // A desk only asks for **its own cues.**
 pub spec fn is_right_request(line: Call?, config: Config) -> Bool {
   line is some(call) and is_own(call, config)
+}
+
+// **Unplugged is cut off.**
+pub spec fn is_unplugged(machine: Machine, at: Moment, pulled: Outage?) -> Bool {
+  pulled is some(outage) and outage.machine == machine and outage.from <= at and at < outage.to
 }
 
 pub spec fn is_own(call: Call, config: Config) -> Bool {

@@ -27,7 +27,17 @@ pub table Problem | message: Str {
   no_stretch      | "TO has to be after FROM"
 }
 
+pub spec fn is_as_asked(option: Unplug?, pulled: Outage?, show: Show) -> Bool {
+  asked = option else return pulled is none
+  pulled is some(outage)
+    and report.machine_named(show, asked.node) == outage.machine
+    and outage.from - curtain_up() == asked.from
+    and outage.to - curtain_up() == asked.to
+}
+
 pub fn Unplug.outage(self, show: Show) -> Outage {
+  claim if succeeds { is_as_asked(self, result, show) }
+
   machine = report.machine_named(show, @node) else fail Problem.no_such_node
   if @to <= @from { fail Problem.no_stretch }
   Outage { machine, from: curtain_up() + @from, to: curtain_up() + @to }
