@@ -597,3 +597,22 @@ test "a cable makes no difference to a show until it's pulled" (seed: u64) {
   pulled = perform(storm(1s), Dice(Faults { ..trouble, outage }, random.new(seed))).history
   expect pulled.filter(event => event.at < at(from)) == plain.filter(event => event.at < at(from))
 }
+
+test "an unplugged manager answers a request that was on its way, and later ones are lost" {
+  show = one_short_cue()
+  var cluster = idle_cluster(show, Faults { outage: unplugged(:booth, 10ms, 1s) })
+  cluster.booth.begin_call(show.calls, at(0s))
+  _ = cluster.booth.finish_write(at(0s))
+  cluster.agenda.add(20ms, :request_arrives(0, Request { missing: [1] }, at(0s)))
+  cluster.agenda.add(70ms, :update_arrives(0, update([cue(1, 120ms)])))
+  while cluster.agenda.advance() is some(task) { cluster.handle(task) }
+
+  deeds = cluster.history.filter(event => event.what is not :waited_for(_))
+  expect deeds.map(event => (event.at, event.machine, event.what)) == [
+    (at(20ms), :booth, :resent([1])),
+    (at(20ms), :desk(0), :lost_cues([1])),
+    (at(70ms), :desk(0), :asked([1])),
+    (at(70ms), :desk(0), :lost_request),
+    (at(110ms), :desk(0), :logged(1, :skipped_missing)),
+  ]
+}
