@@ -40,6 +40,28 @@ In that run, cues 3 and 4 play on time with no GO, while the manager is down:
     2.211s  sound-1     FIRES cue 4: Thunder
     2.777s  manager     restarts
 
+### A pulled cable
+
+`--unplug NODE:FROM-TO` cuts one node off for one stretch, so that you can see how much standby a show needs. NODE is `manager` or a desk's name in the report. FROM and TO are on the manager's clock, written as on the sheet, and each is from 0s to a year. Every message that's sent to or by that node from FROM up to but not including TO is lost, while one that's already on its way still arrives. The node stays up and isn't told, and the random faults go on as well, unless you turn them off:
+
+    tmp/main examples/tempest.cues --lighting 0 --loss 0 --crash 0 --unplug sound-1:1.5s-3.5s --timeline
+
+That costs the thunder, which is cue 4:
+
+    1.500s  sound-1  is unplugged
+    2.208s  sound-1  misses cue 4, lost on the network
+    3.500s  sound-1  is plugged back in
+    3.691s  sound-1  logs cue 4 as skipped (missing)
+
+With `--standby 1s` as well, the desk has it in time:
+
+    1.204s  manager  calls cue 4 for sound, to play at 2.200s, good until 3.000s
+    1.500s  sound-1  is unplugged
+    2.215s  sound-1  FIRES cue 4: Thunder
+    3.500s  sound-1  is plugged back in
+
+A run has only one such stretch, so if the option is given twice, the last one counts.
+
 ## How it works
 
 - **Calling.** The manager numbers all the cues that are due and saves them together, and only then broadcasts them.
@@ -63,7 +85,7 @@ The rules are in src/node.stet and src/manager.stet. src/desk.stet and src/booth
 Two kinds of show are slow to simulate:
 
 - **Many thousands of cues that are live at once.** Every message lists every live cue, so time and memory grow with the square of their number. 20,000 that are called 30ms apart take about 15s, and 10,000 that are called 1us apart with `--write 0s --crash 0` take 2.5 GB. A single burst is cheaper, but one of 100,000 still takes a minute and 6 GB with the default faults. Cues on standby count as live, from when they're called, so `--cues 20000 --standby 365d` takes about 50s and 1.3 GB.
-- **Shows that last for months.** Every heartbeat is simulated, so a year takes about a minute, on standby or not.
+- **Shows that last for months.** Every heartbeat is simulated, so a year takes about a minute, on standby or not. A cable that stays out after the show is over adds nothing to that.
 
 ## What's proved
 
@@ -81,12 +103,13 @@ Two kinds of show are slow to simulate:
 
 - The manager never saves a cue more than `--standby` before its time on the sheet.
 - Each cue in a message is the sheet's cue of that number, even after the manager crashes. A bulletin has the sheet's departments and deadlines, and leaves out no cue up to its latest number that hasn't expired.
+- No message that's sent to or by a node while it's unplugged ever arrives.
 - A node only fires its own department's cues, with the sheet's instruction, and only passes the other's.
 - A node only asks and waits for its own department's cues, however bad its clock is.
 - A node only skips a cue that has expired, or one of its own that will within `--margin` plus `--clock-error`.
 - If `--margin` is at least `--clock-error`, no cue plays before its time on the sheet, or at or after its deadline, and no node waits past the deadline of its next cue, once it has heard of it. Standing by is waiting, but time spent down or saving isn't.
 
-**Of the command:** the simulation gets exactly the nodes, margin, standby, intervals and faults that the options give. The audit is given that show's whole history, and a run only exits with 0 if the audit finds nothing.
+**Of the command:** the simulation gets exactly the nodes, margin, standby, intervals and faults that the options give, including the times of a pulled cable. The audit is given that show's whole history, and a run only exits with 0 if the audit finds nothing.
 
 The proofs stop at the assumptions under "How it works". Those about firings, log entries, requests and waits in a show speak of the events that the simulator records. They don't say that any cue gets played: a show in which every cue arrives too late meets them all, and passes the audit, so read a run's totals for its skips.
 
@@ -95,8 +118,9 @@ The proofs stop at the assumptions under "How it works". Those about firings, lo
 - That broadcasts and repairs get through, that a run ends, and that every log is then complete. These are tested on generated shows and faults.
 - That the simulator records each firing, log entry, request and wait, and keeps a desk's disk across a restart.
 - That the simulator really makes each fault, at the rate and over the range that it's given, for every machine and every kind of message, and that it keeps to `--heartbeat` and `--retry`.
+- That a pulled cable loses nothing else, that it's in the timeline ahead of anything else at its instants, that it changes nothing before FROM, and that a seed's clocks and crashes don't depend on it. These are tested on examples and generated seeds.
 - That the manager saves all the cues that are due together and calls them in order, and that a run's save takes no longer than any other. These are tested on generated bursts and backlogs.
 - That the simulator wakes a desk on standby as soon as its clock or a message shows that the time has come, that each GO is given when it should be, and that a seed's clocks and crashes don't depend on the standby. These are tested on generated shows and faults.
-- The options' defaults, `--seed` and `--cues`, the cue sheet's reader, the report and the audit itself. These are tested by examples.
+- The options' defaults, `--seed` and `--cues`, the cue sheet's reader, reading `--unplug` and finding the node that it names, the report and the audit itself. These are tested by examples.
 
-Every run is also audited against the cue sheet, for rules 1 to 8 and 10 in NOTES.md. The audit doesn't see saves or what a desk holds, so it can't check rules 9 and 11.
+Every run is also audited against the cue sheet, for rules 1 to 8 and 10 in NOTES.md. The audit doesn't see saves, arrivals or what a desk holds, so it can't check rules 9, 11 and 12. Rule 13 is tested by seeded runs whose whole output is fixed.
