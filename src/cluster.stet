@@ -132,6 +132,8 @@ pub fn perform(show: Show, take dice: Dice) -> Performance {
   var cluster = Cluster.open(show, dice)
   while cluster.agenda.advance() is some(task) {
     invariant every i in 0..cluster.desks.size { cluster.will_wake(i) and cluster.awaits_own(i) }
+
+    // So the outage that `handle` goes by is the one that was asked for.
     invariant cluster.dice.faults == (old dice).faults
 
     cluster.handle(task)
