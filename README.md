@@ -93,10 +93,11 @@ Two kinds of show are slow to simulate:
 
 - No node fires a cue twice, or out of number order.
 - A cue that's logged as fired went off, and one that's logged as skipped or passed didn't. No entry changes. A node only logs a doubt about a cue whose intent it finds at a restart, and has no more doubts than crashes.
-- A node that holds its next cue saves its intent just when its clock or a message has shown that the time has come, unless it has to skip or pass the cue. It then fires, unless the cue's time has run out. It never asks to sleep past the time that its clock will show that, so it needs no GO.
+- A node that holds its next cue, if that's one of its own, saves its intent to fire as soon as its clock or a message shows that the cue's time has come, and no sooner. It then fires. If its clock is within `--margin` of the deadline at either step, it skips the cue instead.
+- A node on standby needs no GO to wake it: it never asks to sleep past the cue's time plus `--margin`. But a cue that's good for no more than twice the margin can only play if a message shows that its time has come.
 - While a node waits or stands by, it asks within each `--retry` for all the listed cues of its own that it lacks and could still play.
-- A running node takes in every cue that reaches it, and only waits for a cue that it lacks or is standing by with. It only goes idle when its saved log has every cue that it has heard of since it last started.
-- When a node saves skips or passes, that one save takes it to a cue of its own that it may yet fire, or past all that it has heard of. Each cue in the run could have been skipped or passed on its own.
+- A running node takes in every cue that reaches it, and only waits for a cue that it lacks or is standing by with. It only goes idle when its saved log has every cue that it has heard of.
+- A node logs a whole run of skips and passes in one save, up to the next cue that it could still play, or to the last that it has heard of. No cue is skipped just to join a run.
 - The manager's messages only announce numbers that it has saved, and its saved number never goes back.
 
 **Of every simulated show,** whatever its sheet, standby, faults and seed, by the sheet's times and the manager's clock (src/rules.stet):
@@ -107,9 +108,12 @@ Two kinds of show are slow to simulate:
 - A node only fires its own department's cues, with the sheet's instruction, and only passes the other's.
 - A node only asks and waits for its own department's cues, however bad its clock is.
 - A node only skips a cue that has expired, or one of its own that will within `--margin` plus `--clock-error`.
-- If `--margin` is at least `--clock-error`, no cue plays before its time on the sheet, or at or after its deadline, and no node waits past the deadline of its next cue, once it has heard of it. Standing by is waiting, but time spent down or saving isn't.
+- If `--margin` is at least `--clock-error`, no cue plays before its time on the sheet, or at or after its deadline.
+- With such a margin, no node waits past the deadline of its next cue, once it has heard of it. Standing by is waiting, but time spent down or saving isn't.
 
 **Of the command:** the simulation gets exactly the nodes, margin, standby, intervals and faults that the options give, including the times of a pulled cable. The audit is given that show's whole history, and a run only exits with 0 if the audit finds nothing.
+
+In these rules, a node only holds or has heard of what has reached it since it last started. A crash makes it forget the cues that it had on standby, so one that restarts while it's cut off plays none of them, and doesn't log them until a message gets through.
 
 The proofs stop at the assumptions under "How it works". Those about firings, log entries, requests and waits in a show speak of the events that the simulator records. They don't say that any cue gets played: a show in which every cue arrives too late meets them all, and passes the audit, so read a run's totals for its skips.
 
