@@ -17,6 +17,7 @@ None.
 11. **No GO needed.** A node that has its next cue, and stays up, needs no further message to play it. It begins to fire as soon as it's sure of the time and isn't saving, unless it has to skip the cue by then.
 12. **Unplugged is cut off.** No message that's sent to or by a node while it's unplugged ever arrives.
 13. **Only when asked.** `--unplug` has no effect on a run that doesn't give it, not even on the random draws.
+14. **All is audited.** The audit judges every event, including each request and wait, whatever is printed.
 
 ## Other rules
 - A cue is due to be called `--standby` before its time on the sheet, but not before 0s. Its lifetime counts from its time on the sheet. If the manager is down when it's due, it calls the cue when it's back, with the same deadline, even if that has passed.

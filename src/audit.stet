@@ -1,4 +1,4 @@
-// Judges a performance by its cue sheet and its history. It calls none of the nodes' rules.
+// Judges a performance by its cue sheet, one event at a time. It calls none of the nodes' rules.
 import ./cluster { Show }
 import ./history { Event }
 import ./journal { Outcome }
@@ -29,45 +29,61 @@ type Watch {
   stalled_on: Int? = none,  // A long stall is only reported once.
 }
 
-pub fn find_violations(show: Show, max_clock_error: Duration, events: [Event]) -> List<Violation> {
-  var found = List<Violation>(), watches = List.filled(show.nodes.size, Watch {})
-  for event in events {
-    :desk(desk) = event.machine else continue
-    edit watch = watches[desk]
-    match event.what {
-      :fired(cue) => {
-        if watch.judge_firing(show, desk, cue, event.at) is some(offense) {
-          found.push(Violation { desk, number: cue.number, offense })
-        }
+pub type Audit {
+  pub readonly show: read Show,
+  pub readonly max_clock_error: Duration,
+  pub readonly judged: ProofOnly<List<Event>> = proof_only([]),
+  watches: List<Watch>,
+  found: List<Violation> = [],
+}
 
-        watch.fired.add(cue.number)
-      }
-      :logged(number, outcome) => {
-        latest_reading = event.at + max_clock_error
-        if watch.judge_entry(show, desk, number, outcome, latest_reading) is some(offense) {
-          found.push(Violation { desk, number, offense })
-        }
+pub fn Audit.new(show: Show, max_clock_error: Duration) -> Audit {
+  Audit { show, max_clock_error, watches: List.filled(show.nodes.size, Watch {}) }
+}
 
-        watch.logged = number
-        watch.has_crashed_since_entry = false
+pub fn Audit.judge(edit self, event: Event) {
+  claim @judged == old @judged + [event]
+
+  @judged = proof_only(@judged + [event])
+  :desk(desk) = event.machine else return
+  edit watch = @watches[desk]
+  match event.what {
+    :fired(cue) => {
+      if watch.judge_firing(@show, desk, cue, event.at) is some(offense) {
+        @found.push(Violation { desk, number: cue.number, offense })
       }
-      :waited_for(number) => if is_stall(show, number, event.at) and watch.stalled_on != number {
-        found.push(Violation { desk, number, offense: :stall })
-        watch.stalled_on = number
-      }
-      :crashed => watch.has_crashed_since_entry = true
-      else => {}
+
+      watch.fired.add(cue.number)
     }
-
-    for number in treated_as_own(show, event) {
-      if show.calls.get(number - 1) is some(call) and not is_own(call, show.nodes[desk]) {
-        found.push_unique(Violation { desk, number, offense: :not_its_own })
+    :logged(number, outcome) => {
+      latest_reading = event.at + @max_clock_error
+      if watch.judge_entry(@show, desk, number, outcome, latest_reading) is some(offense) {
+        @found.push(Violation { desk, number, offense })
       }
+
+      watch.logged = number
+      watch.has_crashed_since_entry = false
     }
+    :waited_for(number) => if is_stall(@show, number, event.at) and watch.stalled_on != number {
+      @found.push(Violation { desk, number, offense: :stall })
+      watch.stalled_on = number
+    }
+    :crashed => watch.has_crashed_since_entry = true
+    else => {}
   }
 
-  for desk, watch in watches {
-    for number in watch.logged + 1..=show.calls.size {
+  for number in treated_as_own(@show, event) {
+    if @show.calls.get(number - 1) is some(call) and not is_own(call, @show.nodes[desk]) {
+      @found.push_unique(Violation { desk, number, offense: :not_its_own })
+    }
+  }
+}
+
+// This is for when the show is over, since any cue with no entry yet counts as never logged.
+pub fn Audit.violations(self) -> List<Violation> {
+  var found = copy @found
+  for desk, watch in @watches {
+    for number in watch.logged + 1..=@show.calls.size {
       found.push(Violation { desk, number, offense: :unnoticed })
     }
   }

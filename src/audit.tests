@@ -4,6 +4,12 @@ import ./helpers { at, cue }
 import ./history { Happening, Machine }
 import ./protocol { Department, Target }
 
+fn find_violations(show: Show, max_clock_error: Duration, events: [Event]) -> List<Violation> {
+  var audit = Audit(show, max_clock_error)
+  for event in events { audit.judge(event) }
+  audit.violations()
+}
+
 // Judges one desk's part in a show whose one cue is called at 1s, and expires at 2s.
 fn offenses(elapsed: Duration, happenings: [Happening]) -> List<Offense> {
   show = Show {
@@ -174,7 +180,7 @@ test "no show breaks a rule, whatever goes wrong" (trial: Trial, seed: u64) {
   }
 
   performance = cluster.perform(show, Dice(trouble, random.new(seed)))
-  expect find_violations(show, trouble.max_clock_error, performance.history) == []
+  expect performance.audit.violations() == []
 
   // The audit reads the history, while the user is shown the desks' logs, so they have to agree.
   for index, desk in performance.desks {
@@ -208,7 +214,7 @@ test "a long, rough show meets every outcome, and doubts on both sides, and brea
   }
 
   performance = cluster.perform(show, Dice(trouble, rng))
-  expect find_violations(show, 30ms, performance.history) == []
+  expect performance.audit.violations() == []
 
   for desk in performance.desks {
     outcomes = desk.journal.outcomes
@@ -216,5 +222,22 @@ test "a long, rough show meets every outcome, and doubts on both sides, and brea
 
     doubts_that_played = desk.played.count(number => outcomes[number - 1] is :in_doubt)
     expect 0 < doubts_that_played < outcomes.count(outcome => outcome is :in_doubt)
+  }
+}
+
+test "the audit finds the same in a show with bad clocks, whichever events are kept" (seed: u64) {
+  var rng = random.new(seed)
+  nodes = Department.all.map(department => Config { department, margin: 0s, retry: 100ms })
+  show = Show { calls: sheet.improvise(20, edit rng), nodes, heartbeat: 200ms, standby: 1s }
+  dice = Dice(Faults { loss: 60, crash: 30, max_delay: 1s, max_clock_error: 1s }, rng)
+  events = cluster.perform(show, dice, :everything).history
+
+  keep = each(history.Keep.all)
+  performance = cluster.perform(show, dice, keep)
+  expect performance.audit.violations() == find_violations(show, 1s, events)
+  expect performance.history == match keep {
+    :nothing => []
+    :timeline => events.filter(event => event.what is not :waited_for(_))
+    :everything => events
   }
 }

@@ -1,9 +1,10 @@
 // Runs a booth and its desks through a show, on a simulated network.
 import ./agenda { Agenda }
+import ./audit { Audit }
 import ./booth { Booth }
 import ./desk { Desk }
 import ./faults { Dice, Outage }
-import ./history { Event, Happening, Machine }
+import ./history { Event, Happening, Keep, Machine, is_kept }
 import ./node { Config }
 import ./protocol { Cue, CueNumber, Request, Update }
 import ./rules { is_own, is_right_entry, is_right_request, is_unplugged, keeps_rules }
@@ -17,7 +18,12 @@ pub data Show {
   standby: Span = 0s,  // How long before its time each cue is due to be called.
 } where heartbeat > 0s
 
-pub data Performance { history: List<Event>, desks: List<Desk> }
+pub data Performance {
+  events: ProofOnly<List<Event>>,  // All that happened.
+  history: List<Event>,            // Those that were to be kept.
+  audit: Audit,
+  desks: List<Desk>,
+}
 
 type Task =
   | heartbeat
@@ -39,9 +45,17 @@ type Cluster {
   desks: List<Desk>,
   clock_offsets: List<Duration>,
   timers: Map<Machine, Int> = Map(),  // Only a machine's latest timer goes off.
+  events: ProofOnly<List<Event>> = proof_only([]),
+  keep: Keep,
   history: List<Event> = [],
+  audit: Audit,
 }
-  claim every event in @history { keeps_rules(event, @show, @dice.faults.max_clock_error) }
+  // Whichever events are kept, the audit has judged them all.
+  claim @audit.judged == @events
+  claim @history == @events.filter(event => is_kept(event.what, @keep))
+  claim @audit.show == @show and @audit.max_clock_error == @dice.faults.max_clock_error
+
+  claim every event in @events { keeps_rules(event, @show, @dice.faults.max_clock_error) }
 
   // This is why that holds: no machine or message has anything that isn't true to the sheet.
   claim @booth.follows(@show.calls, @show.standby, @agenda.now)
@@ -124,12 +138,14 @@ spec fn Cluster.attends_to(self, machine: Machine, earlier: Cluster) -> Bool {
   }
 }
 
-pub fn perform(show: Show, take dice: Dice) -> Performance {
-  claim every event in result.history {
-    keeps_rules(event, show, (old dice).faults.max_clock_error)
-  }
+pub fn perform(show: Show, take dice: Dice, keep: Keep = :everything) -> Performance {
+  claim every event in result.events { keeps_rules(event, show, (old dice).faults.max_clock_error) }
+  claim result.history == result.events.filter(event => is_kept(event.what, keep))
+  claim result.audit.judged == result.events
+    and result.audit.show == show
+    and result.audit.max_clock_error == (old dice).faults.max_clock_error
 
-  var cluster = Cluster.open(show, dice)
+  var cluster = Cluster.open(show, dice, keep)
   while cluster.agenda.advance() is some(task) {
     invariant every i in 0..cluster.desks.size { cluster.will_wake(i) and cluster.awaits_own(i) }
 
@@ -139,19 +155,26 @@ pub fn perform(show: Show, take dice: Dice) -> Performance {
     cluster.handle(task)
   }
 
-  Performance { history: cluster.history, desks: cluster.desks }
+  Performance {
+    events: cluster.events,
+    history: cluster.history,
+    audit: cluster.audit,
+    desks: cluster.desks,
+  }
 }
 
 // The clocks and the crashes are drawn first, so that they don't depend on the standby.
-fn Cluster.open(show: Show, take dice: Dice) -> Cluster {
+fn Cluster.open(show: Show, take dice: Dice, keep: Keep = :everything) -> Cluster {
   clock_offsets = show.nodes.map(_ => dice.clock_offset())
   var cluster = Cluster {
     show,
     last_deadline: show.calls.map(call => call.deadline).max() else curtain_up(),
+    audit: Audit(show, dice.faults.max_clock_error),
     dice,
     agenda: Agenda(curtain_up()),
     desks: show.nodes.map(config => Desk(config)),
     clock_offsets,
+    keep,
   }
 
   cluster.plan_outage()
@@ -179,7 +202,7 @@ fn Cluster.handle(edit self, task: Task) {
   proved require every i in 0..@desks.size { @awaits_own(i) }
   claim every i in 0..@desks.size { @will_wake(i) and @awaits_own(i) }
 
-  // A standby can last for a year of heartbeats, and each would leave a record and a timer.
+  // A standby can last for a year of heartbeats, and each would leave a timer on the agenda.
   if task is :update_arrives(to, update) and @changes_nothing(to, update) { return }
 
   // These are all the ways that a desk's wait can end, so the audit sees how long each one lasted.
@@ -438,5 +461,8 @@ fn Cluster.note(edit self, machine: Machine, take what: Happening) {
     @dice.faults.max_clock_error,
   )
 
-  @history.push(Event { at: @agenda.now, machine, what })
+  event = Event { at: @agenda.now, machine, what }
+  @events = proof_only(@events + [event])
+  @audit.judge(event)
+  if is_kept(event.what, @keep) { @history.push(event) }
 }

@@ -157,6 +157,8 @@ fn idle_cluster(show: Show, trouble: Faults) -> Cluster {
     agenda: Agenda(at(0s)),
     desks: show.nodes.map(config => Desk(config)),
     clock_offsets: show.nodes.map(_ => 0s),
+    keep: :everything,
+    audit: Audit(show, trouble.max_clock_error),
   }
 }
 

@@ -3,9 +3,10 @@ import cli
 import io
 import random
 import system
-import ./audit
+import ./audit { Audit }
 import ./cluster { Show }
 import ./faults { Dice, Faults, Percent }
+import ./history { Keep }
 import ./node { Config }
 import ./report
 import ./sheet { Call, Span }
@@ -99,23 +100,30 @@ spec fn is_as_asked(options: Options, show: Show, trouble: Faults) -> Bool {
 
 fn main() -> u8 {
   // The simulation gets just the nodes, faults and times that the command line asks for.
-  claim before cluster.perform(show, dice) {
+  claim before cluster.perform(show, dice, _) {
     any cli.read<Options>(_, _, _, _, _) returned options {
       is_as_asked(options, show, dice.faults)
     }
   }
 
   // The audit judges all of the show that was performed, and the exit code is only 0 if it passes.
-  claim before audit.find_violations(judged, max_clock_error, events) {
-    any cluster.perform(show, dice) returned performance {
-      judged == show
-        and max_clock_error == dice.faults.max_clock_error
-        and events == performance.history
+  claim before Audit.violations(finished) {
+    any cluster.perform(show, dice, _) returned performance {
+      finished.show == show
+        and finished.max_clock_error == dice.faults.max_clock_error
+        and finished.judged == performance.events
     }
   }
 
   claim if result == 0 {
-    after cluster.perform(_, _) returned _ { audit.find_violations returned [] }
+    after cluster.perform(_, _, _) returned _ { Audit.violations returned [] }
+  }
+
+  // No event is kept unless it's to be printed.
+  claim before cluster.perform(_, _, keep) {
+    any cli.read<Options>(_, _, _, _, _) returned options {
+      keep is :nothing or (keep is :timeline and options.timeline)
+    }
   }
 
   options = cli.read<Options>("cues") catch e { return cli.report(e) }
@@ -146,8 +154,9 @@ fn main() -> u8 {
     return io.report(2, "cues: --unplug: {system.unquoted_line(problem.message)}")
   }
 
-  performance = cluster.perform(show, Dice(trouble, rng))
-  violations = audit.find_violations(show, options.clock_error, performance.history)
+  keep: Keep = if options.timeline { :timeline } else { :nothing }
+  performance = cluster.perform(show, Dice(trouble, rng), keep)
+  violations = performance.audit.violations()
 
   var sections = List<Text>()
   if options.timeline { sections.push(report.timeline(show, performance.history)) }

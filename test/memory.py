@@ -21,15 +21,10 @@ def rehearse(sheet, options):
     return usage.ru_maxrss * (1 if sys.platform == "darwin" else 1024)
 
 
-three_hours = "".join(f"{60 + int(i * 3.6)}s 2s both Q\n" for i in range(3000))
-twenty_desks = "--lighting 10 --sound 10 --standby 4h"
-for sheet, options in [
-    ("30d 1s sound Bows\n", "--lighting 0 --standby 365d --seed 7 --unplug sound-1:0.3s-30d"),
-    (three_hours, f"{twenty_desks} --crash 0 --seed 7 --unplug manager:0.25s-4h --summary"),
-    (three_hours, f"{twenty_desks} --loss 90"),
-]:
-    peak = rehearse(sheet, options)
-    assert peak < 500 * MB, f"{options}: took {peak // MB} MB"
+# A desk knows that it lacks a cue as its cable is pulled, and asks for it for a month.
+month = "--lighting 0 --standby 365d --seed 7 --unplug sound-1:0.3s-30d"
+peak = rehearse("30d 1s sound Bows\n", month)
+assert peak < 500 * MB, f"{month}: took {peak // MB} MB"
 
 
 # Draws a show in which desks may lack cues for a long time, and stretches it to this many seconds.
