@@ -786,9 +786,13 @@ test "--help describes --unplug" with scenarios {
   })
 }
 
-test "the last --unplug is the one that counts" with scenarios {
+test "a second cable is refused" with scenarios {
   with_tool(() => {
-    last = "--timeline --unplug sound-1:3s-4s"
-    expect run_command("--unplug manager:1s-2s {last}") == run_command(last)
+    write_file("show.cues", "1s 1s sound Wind\n10s 1s sound Thunder\n20s 1s sound Bell\n")
+    cables = "--unplug sound-1:0s-2s --unplug manager:25s-26s"
+    expect run_command("show.cues --lighting 0 --loss 0 --crash 0 {cables}") == CommandResult {
+      exit_code: 2,
+      stderr: "cues: --unplug can only be given once (see --help)\n",
+    }
   })
 }
