@@ -796,3 +796,44 @@ test "a second cable is refused" with scenarios {
     }
   })
 }
+
+// A cable's stretch begins at the second that's given, so that two can be the same.
+type Argument = cable(Second) | joined_cable(Second) | seed(u8)
+type Second = Int where 0 <= it <= 2
+
+fn Argument.word(self) -> Text {
+  match self {
+    :cable(from) => "--unplug sound-1:{from}s-5s"
+    :joined_cable(from) => "--unplug=manager:{from}s-5s"
+    :seed(seed) => "--seed {seed}"
+  }
+}
+
+test "a run either pulls every cable that it's given, or is refused" (arguments: List<Argument>)
+    with scenarios {
+  cable_count = arguments.count(argument => argument is not :seed(_))
+  with_tool(() => {
+    run = run_command((["show --timeline"] + arguments.map(argument => argument.word())).join(" "))
+    if run.exit_code == 0 {
+      expect run.stdout.count("is unplugged") == cable_count
+    } else {
+      expect cable_count > 1
+      expect run.exit_code == 2 and run.stdout == "" and run.stderr.contains("--unplug")
+    }
+  })
+}
+
+test "for every other option, the last one counts" with scenarios {
+  (first, last) = each(
+    ("--cues 5", "--cues 7"),
+    ("--lighting 5", "--lighting 1"),
+    ("--sound 0", "--sound 2"),
+    ("--seed 5", "--seed 7"),
+    ("--standby 5s", "--standby 1s"),
+    ("--loss 100", "--loss 0"),
+    ("--margin 1s", "--margin 30ms"),
+  )
+  with_tool(() => {
+    expect run_command("--timeline {first} {last}") == run_command("--timeline {last}")
+  })
+}
