@@ -37,7 +37,7 @@ None.
 - Only the time that a message is sent decides whether the cable loses it. So an unplugged manager still answers a request that was on its way, and the answer is lost. It still calls cues and gives GOs too.
 - The timeline shows the cable's losses as it shows random ones. It always has `is unplugged` at FROM and `is plugged back in` at TO, ahead of anything else at that instant, even if the node is down or the show is over.
 - An unplugged node stays up, keeps what it holds and isn't told. That isn't a crash, and no crash or restart ends it. A seed plans the same crashes, and gives the same starting clocks, with or without `--unplug`.
-- `--unplug` takes a node's name exactly as the report gives it, and times with no spaces, as on the sheet. If it's given twice, the last one counts, as with every other option.
+- `--unplug` takes a node's name exactly as the report gives it, and times with no spaces, as on the sheet. It can only be given once.
 - Half of the crashes are aimed at the moments just after a cue's time on the sheet, and the rest fall anywhere in its lifetime. A seed plans the same crashes, and gives the same starting clocks, whatever the standby. A node's clock gets a new error at each restart.
 - A line of a sheet may end with LF, CR LF, CR or any of Unicode's other line endings. Blank lines and lines that start with `#` are ignored.
 - A time or a lifetime, in a sheet or an option, is at most a year, and `--write` times the number of cues is at most 1,000 years. That keeps arithmetic on times exact.

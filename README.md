@@ -60,7 +60,7 @@ With `--standby 1s` as well, the desk has it in time:
     2.215s  sound-1  FIRES cue 4: Thunder
     3.500s  sound-1  is plugged back in
 
-A run has only one such stretch, so if the option is given twice, the last one counts.
+A run has only one such stretch, so giving `--unplug` more than once is wrong input, even with the same value. For every other option, the last one counts.
 
 ## How it works
 

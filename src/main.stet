@@ -23,7 +23,7 @@ type Interval = Duration where 0s < it <= sheet.year, "has to be above 0s, and a
 // Each line of SHEET is a cue, as in "1m30s 2s sound Thunder": its time, its lifetime, its
 // department (lighting, sound or both) and its instruction.
 // With --unplug, every message that's sent to or by NODE from FROM up to TO is lost. NODE is
-// manager or a desk's name, and the times are on the manager's clock.
+// manager or a desk's name, and the times are on the manager's clock. It can only be given once.
 data Options {
   sheet: cli.File?,
   cues: Size?,                  // with no SHEET, how many cues to make up (default: 12)
@@ -79,6 +79,14 @@ fn Options.faults(self, show: Show) -> Faults {
   }
 }
 
+// cli keeps only the last use of an option. A List would keep them all, but then --help would say
+// that this one can be repeated.
+fn count_unplugs() -> Int {
+  words = Env.args()
+  operands_from = words.find_where(word => word == "--") else words.size
+  words[..operands_from].count(word => word == "--unplug" or word.starts_with("--unplug="))
+}
+
 spec fn is_as_asked(options: Options, show: Show, trouble: Faults) -> Bool {
   trouble.loss == options.loss
     and trouble.repeat == options.repeat
@@ -127,6 +135,10 @@ fn main() -> u8 {
   }
 
   options = cli.read<Options>("cues") catch e { return cli.report(e) }
+  if count_unplugs() > 1 {
+    return cli.report(cli.invalid("cues", "--unplug can only be given once"))
+  }
+
   var rng = random.new(options.seed)
   calls = options.calls(edit rng) catch e {
     return match e {

@@ -823,6 +823,13 @@ test "a run either pulls every cable that it's given, or is refused" (arguments:
   })
 }
 
+test "a sheet that's named like --unplug isn't a second cable" with scenarios {
+  with_tool(() => {
+    write_file("--unplug", "1s 1s sound Wind\n")
+    expect run_command("--unplug manager:1s-2s -- --unplug").exit_code == 0
+  })
+}
+
 test "for every other option, the last one counts" with scenarios {
   (first, last) = each(
     ("--cues 5", "--cues 7"),
