@@ -235,6 +235,7 @@ test "a cue that expired before a desk heard of it is skipped, whoever it was fo
 
     node        crashes  fired  passed  skipped (late)  skipped (missing)  in doubt
     lighting-1        0      1       0               0                  1         0
+    lighting-1 skipped 0 of its own cues, and 1 of the other department's.
     """
   expect_report("0s 500ms sound Rain\n1s 500ms lighting Flash\n", first_cue_lost, expected)
 }
@@ -524,6 +525,7 @@ test "a standby of 0s changes nothing" with scenarios {
     node        crashes  fired  passed  skipped (late)  skipped (missing)  in doubt
     lighting-1        0      3       2               0                  0         0
     sound-1           2      1       1               1                  1         1
+    sound-1 skipped 1 of its own cues, and 1 of the other department's.
 
     Audit passed: every cue is logged, and none fired twice, late or out of order.
     """
@@ -680,6 +682,7 @@ test "unplugging one desk leaves the others alone" with scenarios {
     lighting-1        0      4       1               0                  0         0
     lighting-2        0      3       0               0                  2         0
     sound-1           0      3       2               0                  0         0
+    lighting-2 skipped 1 of its own cues, and 1 of the other department's.
 
     Audit passed: every cue is logged, and none fired twice, late or out of order.
     """
@@ -707,6 +710,9 @@ test "unplugging the manager cuts off every desk" with scenarios {
     lighting-1        0      3       0               0                  2         0
     lighting-2        0      3       0               0                  2         0
     sound-1           0      2       1               0                  2         0
+    lighting-1 skipped 1 of its own cues, and 1 of the other department's.
+    lighting-2 skipped 1 of its own cues, and 1 of the other department's.
+    sound-1 skipped 1 of its own cues, and 1 of the other department's.
 
     Audit passed: every cue is logged, and none fired twice, late or out of order.
     """
@@ -843,4 +849,56 @@ test "for every other option, the last one counts" with scenarios {
   with_tool(() => {
     expect run_command("--timeline {first} {last}") == run_command("--timeline {last}")
   })
+}
+
+test "the totals say how many of a desk's skips were the other department's" with scenarios {
+  cue_sheet = """
+    # time  lifetime  department  instruction
+    0s      3s        lighting    House lights out
+    1s      2s        sound       Wind rises
+    2s      400ms     lighting    Lightning
+    2.2s    800ms     sound       Thunder
+    4s      2s        both        The ship splits
+    """
+  arguments = "--lighting 0 --loss 0 --crash 0 --unplug sound-1:1.5s-3.5s"
+  expected = """
+    cue  instruction       sound-1
+      1  House lights out  passed
+      2  Wind rises        fired
+      3  Lightning         skipped (missing)
+      4  Thunder           skipped (missing)
+      5  The ship splits   fired
+
+    node     crashes  fired  passed  skipped (late)  skipped (missing)  in doubt
+    sound-1        0      2       1               0                  2         0
+    sound-1 skipped 1 of its own cues, and 1 of the other department's.
+
+    Audit passed: every cue is logged, and none fired twice, late or out of order.
+    """
+  expect_output(cue_sheet, arguments, expected)
+}
+
+test "only a desk that skipped the other department's cues gets a line, even with --summary"
+    with scenarios {
+  cue_sheet = """
+    1s 2s sound Wind
+    2s 400ms lighting Lightning
+    2.2s 800ms sound Thunder
+    2.5s 500ms both Blackout
+    5s 10ms sound Snap
+    6s 2s lighting Dawn
+    """
+  arguments = "--lighting 2 --sound 2 --loss 100 --loss 0 --repeat 0 --crash 0 --delay 0s "
+    + "--write 0s --clock-error 0s --margin 20ms --unplug sound-2:1.5s-3.5s --summary"
+  expected = """
+    node        crashes  fired  passed  skipped (late)  skipped (missing)  in doubt
+    lighting-1        0      3       3               0                  0         0
+    lighting-2        0      3       3               0                  0         0
+    sound-1           0      3       2               1                  0         0
+    sound-2           0      1       1               1                  3         0
+    sound-2 skipped 3 of its own cues, and 1 of the other department's.
+
+    Audit passed: every cue is logged, and none fired twice, late or out of order.
+    """
+  expect_output(cue_sheet, arguments, expected)
 }
