@@ -1,3 +1,5 @@
+import random
+import ./faults { Dice, Faults, Percent }
 import ./helpers { at, cue, update }
 import ./node { Config }
 import ./protocol { Department }
@@ -73,4 +75,36 @@ test "a failed audit names each desk and cue" {
   show = show_for([:lighting, :sound])
   expect verdict(show, violations) == expected
   expect verdict(show, violations[..1]).starts_with("Audit FAILED")
+}
+
+// The expected lines come from what happened and from the sheet, and not from the desks' logs.
+test "the totals let a reader work out how many of its own cues each desk skipped" (
+  seed: u64,
+  loss: Percent,
+  crash: Percent,
+) {
+  var rng = random.new(seed)
+  show = Show { ..show_for([:lighting, :lighting, :sound]), calls: sheet.improvise(20, edit rng) }
+  trouble = Faults { loss, crash, max_delay: 500ms, max_write: 200ms, max_downtime: 2s }
+  performance = cluster.perform(show, Dice(trouble, rng))
+
+  var expected = List<Text>()
+  for index, (name, other) in [
+    ("lighting-1", "sound"),
+    ("lighting-2", "sound"),
+    ("sound-1", "lighting"),
+  ] {
+    var own = 0, others = 0
+    for event in performance.history {
+      :logged(number, :skipped_late | :skipped_missing) = event.what else continue
+      if event.machine != :desk(index) { continue }
+      if show.calls[number - 1].target.name == other { others += 1 } else { own += 1 }
+    }
+
+    if others > 0 {
+      expected.push("{name} skipped {own} of its own cues, and {others} of the other department's.")
+    }
+  }
+
+  expect totals(show, performance.desks).lines()[4..].join("\n") == expected.join("\n")
 }
