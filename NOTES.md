@@ -27,6 +27,7 @@ None.
 - A node is sure that a cue's time has come once its clock reads that time plus the margin, or once it gets any message that the manager sent at or after that time. A call is sent when its save ends. Until then the node stands by and saves nothing for the cue, so a crash leaves no doubt, and it asks for the cue again.
 - While it stands by, a node asks every `--retry` for all the later cues of its own that it knows it lacks. It asks at once if it hasn't asked since its last log entry or within `--retry`, and sends nothing if it lacks none.
 - A cue is for lighting, sound or both, and every node follows the whole numbering. A node logs the other department's cue as passed as soon as it's next, if it has the cue or its bulletin lists it, even before its time or after it has expired. With neither, the cue has expired and the node can't tell whose it was, so it logs a skip (missing).
+- The lines under the totals split a desk's skips, late and missing alike, by the sheet's departments. A cue for both is the desk's own, and a doubt isn't a skip.
 - A missing cue that's the node's own, or for both, holds up later ones until it expires, even if they expire first.
 - A node may skip a cue of its own just before its deadline, by at most its margin plus its clock's error, so as not to risk playing it late. That can be before the cue's time. A cue on standby is skipped (late) once the node's clock reads the deadline less the margin, even if the node becomes sure of the time at that instant.
 - A run stops at the first cue that the node would fire, must stand by with or must still wait for, and no cue is skipped sooner to join one. A cue that expires while its intent is being saved starts a run. A firing's outcome and a doubt each have a save of their own.

@@ -53,7 +53,11 @@ That costs the thunder, which is cue 4:
     3.500s  sound-1  is plugged back in
     3.691s  sound-1  logs cue 4 as skipped (missing)
 
-With `--standby 1s` as well, the desk has it in time:
+The desk also skips the lightning, which it would never have played, since that expired before it could learn whose it was. Each desk that skipped any such cue gets a line under the totals:
+
+    sound-1 skipped 1 of its own cues, and 1 of the other department's.
+
+With `--standby 1s` as well, the desk has the thunder in time:
 
     1.204s  manager  calls cue 4 for sound, to play at 2.200s, good until 3.000s
     1.500s  sound-1  is unplugged

@@ -5,7 +5,7 @@ import ./cluster { Show }
 import ./desk { Desk }
 import ./history { Event, Happening, Machine }
 import ./journal { Outcome }
-import ./protocol { CueNumber }
+import ./protocol { CueNumber, is_for }
 import ./sheet { curtain_up }
 
 const booth_name = "manager"
@@ -50,6 +50,10 @@ pub fn logs(show: Show, desks: [Desk]) -> Text {
 }
 
 pub fn totals(show: Show, desks: [Desk]) -> Text {
+  outcome_counts(show, desks) + skips_by_department(show, desks)
+}
+
+fn outcome_counts(show: Show, desks: [Desk]) -> Text {
   var heading: List<Text> = ["node", "crashes"]
   for outcome in Outcome.all { heading.push(label(outcome)) }
 
@@ -66,6 +70,26 @@ pub fn totals(show: Show, desks: [Desk]) -> Text {
   } else {
     :right
   }))
+}
+
+// A desk also skips the other department's cues if it never learns whose they were, which costs the
+// show nothing.
+fn skips_by_department(show: Show, desks: [Desk]) -> Text {
+  var lines = ""
+  for index, name in desk_names(show) {
+    department = show.nodes[index].department
+    var own = 0, others = 0
+    for i, outcome in desks[index].journal.outcomes {
+      if outcome is not :skipped_late | :skipped_missing { continue }
+      if is_for(show.calls[i].target, department) { own += 1 } else { others += 1 }
+    }
+
+    if others > 0 {
+      lines.add("{name} skipped {own} of its own cues, and {others} of the other department's.\n")
+    }
+  }
+
+  lines
 }
 
 pub fn verdict(show: Show, violations: [Violation]) -> Text {
