@@ -902,3 +902,89 @@ test "only a desk that skipped the other department's cues gets a line, even wit
     """
   expect_output(cue_sheet, arguments, expected)
 }
+
+test "the timeline says so if the manager crashes between saving a cue and sending it"
+    with scenarios {
+  cue_sheet = """
+    1s 1s sound Thunder
+    """
+  arguments = "--lighting 0 --loss 0 --seed 1671 --timeline"
+  expected = """
+      time  node     event
+    1.001s  manager  calls cue 1 for sound, good until 2.000s, but crashes before sending it
+    1.001s  manager  crashes
+    2.103s  manager  restarts
+    2.223s  sound-1  logs cue 1 as skipped (missing)
+
+    cue  instruction  sound-1
+      1  Thunder      skipped (missing)
+
+    node     crashes  fired  passed  skipped (late)  skipped (missing)  in doubt
+    sound-1        0      0       0               0                  1         0
+
+    Audit passed: every cue is logged, and none fired twice, late or out of order.
+    """
+  expect_output(cue_sheet, arguments, expected)
+}
+
+test "a cue that's sent just before the manager crashes is a plain call" with scenarios {
+  cue_sheet = """
+    1s 1s sound Thunder
+    """
+  arguments = "--lighting 0 --loss 0 --seed 5104 --timeline"
+  expected = """
+      time  node     event
+    1.015s  manager  calls cue 1 for sound, good until 2.000s
+    1.015s  manager  crashes
+    1.091s  sound-1  FIRES cue 1: Thunder
+    1.092s  sound-1  logs cue 1 as fired
+    2.768s  manager  restarts
+
+    cue  instruction  sound-1
+      1  Thunder      fired
+
+    node     crashes  fired  passed  skipped (late)  skipped (missing)  in doubt
+    sound-1        0      1       0               0                  0         0
+
+    Audit passed: every cue is logged, and none fired twice, late or out of order.
+    """
+  expect_output(cue_sheet, arguments, expected)
+}
+
+test "cues that were never sent are still repaired, and get their GO" with scenarios {
+  cue_sheet = """
+    1s 1s sound Wind
+    6s 2s sound Thunder
+    6s 2s both The storm breaks
+    """
+  arguments = "--lighting 0 --loss 0 --repeat 0 --standby 5s --seed 550 --timeline"
+  expected = """
+      time  node     event
+    0.013s  manager  calls cue 1 for sound, to play at 1.000s, good until 2.000s
+    1.000s  manager  gives GO for cue 1
+    1.002s  manager  calls cue 2 for sound, to play at 6.000s, good until 8.000s, but crashes before sending it
+    1.002s  manager  calls cue 3 for both, to play at 6.000s, good until 8.000s, but crashes before sending it
+    1.002s  manager  crashes
+    1.014s  sound-1  FIRES cue 1: Wind
+    1.029s  sound-1  logs cue 1 as fired
+    1.490s  manager  restarts
+    1.641s  sound-1  asks for cues 2, 3
+    1.677s  manager  resends cues 2, 3
+    6.000s  manager  gives GO for cues 2, 3
+    6.017s  sound-1  FIRES cue 2: Thunder
+    6.032s  sound-1  logs cue 2 as fired
+    6.041s  sound-1  FIRES cue 3: The storm breaks
+    6.050s  sound-1  logs cue 3 as fired
+
+    cue  instruction       sound-1
+      1  Wind              fired
+      2  Thunder           fired
+      3  The storm breaks  fired
+
+    node     crashes  fired  passed  skipped (late)  skipped (missing)  in doubt
+    sound-1        0      3       0               0                  0         0
+
+    Audit passed: every cue is logged, and none fired twice, late or out of order.
+    """
+  expect_output(cue_sheet, arguments, expected)
+}
