@@ -108,3 +108,24 @@ test "the totals let a reader work out how many of its own cues each desk skippe
 
   expect totals(show, performance.desks).lines()[4..].join("\n") == expected.join("\n")
 }
+
+// With every message lost, each cue that goes out has a `misses` line. The last cue's lifetime
+// keeps the losses going until all have been called.
+test "a call's line says that it wasn't sent just when nothing went out" (seed: u64) {
+  calls = List.filled_by(30, i => Call {
+    at: at(i / 2 * 100ms),
+    deadline: at(i / 2 * 100ms + if i == 29 { 1m } else { 50ms }),
+    target: :both,
+    instruction: "go",
+  })
+
+  show = Show { ..show_for([:sound]), calls, standby: each(0s, 200ms) }
+  trouble = Faults { loss: 100, crash: 50, max_write: 20ms, max_downtime: 50ms }
+  events = cluster.perform(show, Dice(trouble, random.new(seed))).history
+  sent = events.flat_map(event => if event.what is :lost_cues(numbers) { numbers } else { [] })
+  lines = timeline(show, events).lines().filter(line => line.contains("calls cue"))
+  expect lines.size == calls.size
+  for i, line in lines {
+    expect line.ends_with(", but crashes before sending it") == not sent.has(i + 1)
+  }
+}
