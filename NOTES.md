@@ -22,6 +22,7 @@ None.
 ## Other rules
 - A cue is due to be called `--standby` before its time on the sheet, but not before 0s. Its lifetime counts from its time on the sheet. If the manager is down when it's due, it calls the cue when it's back, with the same deadline, even if that has passed.
 - The manager saves all the cues that are due in one save, including any that fell due during its last save or while it was down. It then calls them in number order, in one message, so a desk gets or misses them together.
+- If that save lands as the manager crashes, the message is never sent. Its cues still count as called at that time, so they can be repaired and get their GO.
 - A cue gets a GO if its save landed before its time, even if the manager has restarted since, is saving other cues, or the cue expires at that very time. Cues with the same time share one. A GO that falls due while the manager is down, or at the instant of its crash or restart, is never given.
 - A GO tells all that a heartbeat does. It can be lost, delayed or repeated, with no line in the timeline for that.
 - A node is sure that a cue's time has come once its clock reads that time plus the margin, or once it gets any message that the manager sent at or after that time. A call is sent when its save ends. Until then the node stands by and saves nothing for the cue, so a crash leaves no doubt, and it asks for the cue again.

@@ -68,7 +68,7 @@ A run has only one such stretch, so giving `--unplug` more than once is wrong in
 
 ## How it works
 
-- **Calling.** The manager numbers all the cues that are due and saves them together, and only then broadcasts them.
+- **Calling.** The manager numbers all the cues that are due and saves them together, and only then broadcasts them. If it crashes in between, each one's line in the timeline ends with `, but crashes before sending it`.
 - **Standby.** A cue is due `--standby` before its time. A node stands by with it until its own clock reads that time plus `--margin`, or until it gets any message that was sent at or after that time. A GO is just a heartbeat that's sent at that time, so a node can do without it. Meanwhile it keeps asking for any later cues that it lacks.
 - **Gaps.** Every message from the manager has a *bulletin*: its latest number, and the department and deadline of each cue that hasn't expired. A node asks the manager for all the cues of its own that it lacks, and repeats that every `--retry`. Even if the manager is down, it can pass the other department's cue without ever getting it, and skip its own on time.
 - **A lost final cue** is noticed from the bulletin that the manager sends every `--heartbeat`.
@@ -128,6 +128,7 @@ The proofs stop at the assumptions under "How it works". Those about firings, lo
 - That broadcasts and repairs get through, that a run ends, and that every log is then complete. These are tested on generated shows and faults.
 - That the simulator records each firing, log entry, request and wait, and keeps a desk's disk across a restart.
 - That the simulator really makes each fault, at the rate and over the range that it's given, for every machine and every kind of message, and that it keeps to `--heartbeat` and `--retry`.
+- That the timeline marks just those calls that were never sent, and that the lines under the totals split each desk's skips rightly. These are tested on generated shows.
 - That a pulled cable loses nothing else, that it's in the timeline ahead of anything else at its instants, that it changes nothing before FROM, and that a seed's clocks and crashes don't depend on it. These are tested on examples and generated seeds.
 - That the manager saves all the cues that are due together and calls them in order, and that a run's save takes no longer than any other. These are tested on generated bursts and backlogs.
 - That the simulator wakes a desk on standby as soon as its clock or a message shows that the time has come, that each GO is given when it should be, and that a seed's clocks and crashes don't depend on the standby. These are tested on generated shows and faults.

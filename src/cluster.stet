@@ -265,7 +265,7 @@ fn Cluster.crash(edit self, machine: Machine) {
   claim @attends_to(machine, old self)
 
   // The machine never gets to act on a write that lands as it crashes.
-  if @dice.write_survives_crash() { _ = @finish_write(machine) }
+  if @dice.write_survives_crash() { @finish_write(machine, is_crashing: true) }
   match machine {
     :booth => @booth.crash()
     :desk(index) => @desks[index].crash()
@@ -294,20 +294,19 @@ fn Cluster.restart(edit self, machine: Machine) {
 fn Cluster.resume(edit self, machine: Machine) {
   claim @attends_to(machine, old self)
 
-  if @finish_write(machine) is some(update) { @broadcast(update) }
+  @finish_write(machine, is_crashing: false)
   match machine {
     :booth => @run_booth()
     :desk(index) => @run_desk(index)
   }
 }
 
-// Returns the broadcast that was waiting for the write, if there is one.
-fn Cluster.finish_write(edit self, machine: Machine) -> Update? {
+fn Cluster.finish_write(edit self, machine: Machine, is_crashing: Bool) {
   match machine {
     :booth => if @booth.finish_write(@agenda.now) is some(update) {
-      for cue in update.cues { @note(machine, :called(cue)) }
+      for cue in update.cues { @note(machine, :called(cue, is_sent: not is_crashing)) }
       @plan_gos(update.cues)
-      return update
+      if not is_crashing { @broadcast(update) }
     }
     :desk(index) => {
       first = @desks[index].journal.next_number()
@@ -316,8 +315,6 @@ fn Cluster.finish_write(edit self, machine: Machine) -> Update? {
       }
     }
   }
-
-  none
 }
 
 // Calls all the cues that are due, or waits until the next one is.

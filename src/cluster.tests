@@ -90,7 +90,7 @@ test "the manager calls each cue in order, within two saves of when it's due or 
   var called = 0, up_since = at(0s)
   for event in perform(show, Dice(trouble, random.new(seed))).history {
     if event.machine is :booth and event.what is :restarted { up_since = event.at }
-    :called(next) = event.what else continue
+    :called(next, _) = event.what else continue
     due = max(show.calls[called].at - show.standby, at(0s))
     called += 1
     expect next.number == called
@@ -115,7 +115,7 @@ test "cues that were called ahead get one GO at their time, unless the manager i
   events = perform(show, Dice(trouble, random.new(seed))).history
   var expected = Map<Moment, List<CueNumber>>()
   for event in events {
-    :called(next) = event.what else continue
+    :called(next, _) = event.what else continue
     time = show.calls[next.number - 1].at
     if event.at < time and is_booth_up(events, time) {
       expected.get_or_insert(time, []).push(next.number)
@@ -454,13 +454,18 @@ test "a manager that's down at a cue's time calls it when it's back, with the sa
 
   expect cluster.agenda.now > at(120ms)
   expect cluster.history.filter(event => event.at == cluster.agenda.now).map(event => event.what)
-    == [:restarted, :called(cue(1, 120ms)), :logged(1, :skipped_late), :logged(1, :skipped_late)]
+    == [
+      :restarted,
+      :called(cue(1, 120ms), is_sent: true),
+      :logged(1, :skipped_late),
+      :logged(1, :skipped_late),
+    ]
 }
 
 test "the manager's save, the intent and the outcome each take time" {
   show = slow_show(10s)
   events = perform(show, Dice(Faults { max_write: 1s }, random.new(1))).history
-  called = times_of(events, :booth, what => what is :called(_))
+  called = times_of(events, :booth, what => what is :called(_, _))
   fired = times_of(events, :desk(0), what => what is :fired(_))
   expect_spread(lags(show.calls.map(call => call.at), called), 0s, 1s)
   expect_spread(lags(called, fired), 0s, 1s)
@@ -543,7 +548,7 @@ test "a cable is out from its first instant up to its last, through crashes and 
   outage = unplugged(each(Machine.booth, :desk(0)), 10m, 20m)
   trouble = Faults { crash: each(0, 100), outage }
   events = perform(slow_show(10s), Dice(trouble, random.new(1))).history
-  calls = times_of(events, :booth, what => what is :called(_))
+  calls = times_of(events, :booth, what => what is :called(_, _))
   losses = times_of(events, :desk(0), what => what is :lost_cues(_))
   expect losses.all(time => at(10m) <= time < at(20m))
   if trouble.crash == 0 { expect losses == calls[10..20] }

@@ -8,7 +8,7 @@ pub type Machine = booth | desk(Size)
 pub data Event { at: Moment, machine: Machine, what: Happening }
 
 pub type Happening =
-  | called(Cue)
+  | called(Cue, is_sent: Bool)  // It isn't sent if the booth crashes as its save lands.
   | gave_go(List<CueNumber>)
   | fired(Cue)
   | logged(CueNumber, Outcome)

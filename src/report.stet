@@ -121,9 +121,11 @@ pub fn timeline(show: Show, events: [Event]) -> Text {
 
 fn describe(show: Show, what: Happening) -> Text? {
   match what {
-    :called(cue) => {
+    :called(cue, is_sent) => {
       play_time = if show.standby > 0s { ", to play at {timestamp(cue.at)}" } else { "" }
-      "calls cue {cue.number} for {cue.target.name}{play_time}, good until {timestamp(cue.deadline)}"
+      deadline = timestamp(cue.deadline)
+      ending = if is_sent { "" } else { ", but crashes before sending it" }
+      "calls cue {cue.number} for {cue.target.name}{play_time}, good until {deadline}{ending}"
     }
     :gave_go(numbers) => "gives GO for {cue_list(numbers)}"
     :fired(cue) => "FIRES cue {cue.number}: {cue.instruction}"

@@ -7,7 +7,7 @@ set -eu
 grep -q '^Audit passed' out
 awk '
   function broken(rule) { print rule ": " $0; failed = 1 }
-  $3 == "calls" { deadline[$5] = $NF + 0 }
+  $3 == "calls" { deadline[$5] = $10 + 0 }
   $3 == "FIRES" {
     if ($5 + 0 <= fired[$2]) broken("twice or out of order")
     if ($1 + 0 >= deadline[$5 + 0]) broken("late")
@@ -23,7 +23,7 @@ awk '
 grep -q '^Audit passed' out
 awk '
   function broken(rule) { print rule ": " $0; failed = 1 }
-  $3 == "calls" { start[$5] = $11 + 0; deadline[$5] = $NF + 0 }
+  $3 == "calls" { start[$5] = $11 + 0; deadline[$5] = $14 + 0 }
   $3 == "gives" {
     for (i = 7; i <= NF; i++) if ($1 + 0 != start[$i + 0] || went[$i + 0]++) broken("a wrong GO")
     gos++
