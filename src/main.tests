@@ -988,3 +988,25 @@ test "cues that were never sent are still repaired, and get their GO" with scena
     """
   expect_output(cue_sheet, arguments, expected)
 }
+
+test "a count that's over its limit is refused" with scenarios {
+  with_tool(() => {
+    for (option, limit) in [("--lighting", 100_000), ("--sound", 100_000), ("--cues", 1_000_000)] {
+      for count in [100_000_000_000_000, limit + 1] {
+        expect run_command("{option} {count} --summary") == CommandResult {
+          exit_code: 2,
+          stderr: "cues: {option} must be 0 to {limit} (see --help)\n",
+        }
+      }
+    }
+  })
+}
+
+test "--help gives each count's limit" with scenarios {
+  with_tool(() => {
+    help = run_command("--help").stdout
+    expect help.contains("how many cues to make up (default: 12) (0 to 1000000)")
+    expect help.contains("how many lighting nodes there are (0 to 100000)")
+    expect help.contains("how many sound nodes there are (0 to 100000)")
+  })
+}
