@@ -86,6 +86,8 @@ The rules are in src/node.stet and src/manager.stet. src/desk.stet and src/booth
 
 ## Limits
 
+`--cues` is at most 1,000,000, and `--lighting` and `--sound` are each at most 100,000. More is wrong input. A sheet may be longer. Every desk logs every cue, so time and memory grow with their product, and a run that's near both limits won't fit in memory.
+
 The audit judges each event as it happens, so the same cues take no more memory however long the show or an outage lasts. Only `--timeline` takes memory for all that it prints, which can be gigabytes: a desk that lacks cues lists them all at every `--retry`. The exception is a `--retry` of days, since each heartbeat that reaches a desk as it waits to retry leaves a timer until then. Ten days of that take 0.6 GB.
 
 Two kinds of show are slow to simulate:
@@ -117,7 +119,7 @@ Two kinds of show are slow to simulate:
 - If `--margin` is at least `--clock-error`, no cue plays before its time on the sheet, or at or after its deadline.
 - With such a margin, no node waits past the deadline of its next cue, once it has heard of it. Standing by is waiting, but time spent down or saving isn't.
 
-**Of the command:** the simulation gets exactly the nodes, margin, standby, intervals and faults that the options give, including the times of a pulled cable. The audit is given that show's whole history, with or without `--timeline`, and a run only exits with 0 if the audit finds nothing. The simulator only keeps a list of events for `--timeline`, and leaves out the waits, which aren't printed.
+**Of the command:** the simulation gets exactly the nodes, margin, standby, intervals and faults that the options give, including the times of a pulled cable. No run makes up more cues, or has more nodes, than "Limits" allows. The audit is given that show's whole history, with or without `--timeline`, and a run only exits with 0 if the audit finds nothing. The simulator only keeps a list of events for `--timeline`, and leaves out the waits, which aren't printed.
 
 In these rules, a node only holds or has heard of what has reached it since it last started. A crash makes it forget the cues that it had on standby, so one that restarts while it's cut off plays none of them, and doesn't log them until a message gets through.
 
@@ -133,6 +135,6 @@ The proofs stop at the assumptions under "How it works". Those about firings, lo
 - That the manager saves all the cues that are due together and calls them in order, and that a run's save takes no longer than any other. These are tested on generated bursts and backlogs.
 - That the simulator wakes a desk on standby as soon as its clock or a message shows that the time has come, that each GO is given when it should be, and that a seed's clocks and crashes don't depend on the standby. These are tested on generated shows and faults.
 - That memory doesn't grow with the length of a show or an outage. This is measured on generated shows, with a `--retry` of up to a minute, and by hand on a three-hour show (slow/three_hours.sh).
-- The options' defaults, `--seed` and `--cues`, the cue sheet's reader, reading `--unplug` and finding the node that it names, the report and the audit itself. These are tested by examples.
+- The options' defaults, which values are accepted and how the rest are refused, `--seed` and `--cues`, the cue sheet's reader, reading `--unplug` and finding the node that it names, the report and the audit itself. These are tested by examples.
 
 Every run is also audited against the cue sheet, for rules 1 to 8 and 10 in NOTES.md. The audit doesn't see saves, arrivals or what a desk holds, so it can't check rules 9, 11 and 12. Rule 13 is tested by seeded runs whose whole output is fixed.

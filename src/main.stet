@@ -17,6 +17,8 @@ const default_cue_count = 12
 // Saves are the only delays that add up, a few for each cue, and the clock ends after 18,000 years.
 const max_years_of_saves = 1000
 
+type CueCount = Int where 0 <= it <= 1_000_000
+type NodeCount = Int where 0 <= it <= 100_000
 type Interval = Duration where 0s < it <= sheet.year, "has to be above 0s, and at most a year"
 
 // Delivers a show's cues to lighting and sound nodes on a simulated network, and audits the result.
@@ -26,9 +28,9 @@ type Interval = Duration where 0s < it <= sheet.year, "has to be above 0s, and a
 // manager or a desk's name, and the times are on the manager's clock. It can only be given once.
 data Options {
   sheet: cli.File?,
-  cues: Size?,                  // with no SHEET, how many cues to make up (default: 12)
-  lighting: Size = 2,           // how many lighting nodes there are
-  sound: Size = 1,              // how many sound nodes there are
+  cues: CueCount?,              // with no SHEET, how many cues to make up (default: 12)
+  lighting: NodeCount = 2,      // how many lighting nodes there are
+  sound: NodeCount = 1,         // how many sound nodes there are
   seed: u64 = 1,                // the same seed repeats the same run
   standby: Span = 0s,           // how long before its time the manager calls each cue
   loss: Percent = 20,           // the chance that a message is lost

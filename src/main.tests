@@ -839,6 +839,7 @@ test "a sheet that's named like --unplug isn't a second cable" with scenarios {
 test "for every other option, the last one counts" with scenarios {
   (first, last) = each(
     ("--cues 5", "--cues 7"),
+    ("--cues 1000001", "--cues 7"),
     ("--lighting 5", "--lighting 1"),
     ("--sound 0", "--sound 2"),
     ("--seed 5", "--seed 7"),

@@ -59,6 +59,16 @@ grep -Eq '^sound-1 +[0-9]+ +0 +0 +0 +12 +0$' out
 "$PROGRAM" --cues 200 --lighting 500 --sound 500 --summary > out
 grep -q '^sound-500 ' out
 
+# The most nodes, and the most made-up cues, that are allowed. A sheet may be longer.
+"$PROGRAM" --cues 1 --lighting 100000 --sound 100000 --summary > out
+grep -q '^lighting-100000 ' out
+grep -q '^sound-100000 ' out
+"$PROGRAM" --cues 1000000 --lighting 0 --loss 100 --crash 0 --heartbeat 1h --summary > out
+grep -Eq '^sound-1 +0 +0 +0 +0 +1000000 +0$' out
+awk 'BEGIN { for (i = 0; i <= 1000000; i++) print i "s 1s sound Q" }' > long
+"$PROGRAM" long --lighting 0 --loss 0 --crash 0 --heartbeat 1h --summary > out
+grep -Eq '^sound-1 +0 +1000001 +0 +0 +0 +0$' out
+
 # Thousands of cues that are live at once.
 awk 'BEGIN { for (i = 0; i < 5000; i++) print "0s 1h both Go" }' > burst
 "$PROGRAM" burst > out
