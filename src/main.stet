@@ -136,9 +136,9 @@ fn main() -> u8 {
     }
   }
 
-  // No count on the command line can have more cues or nodes made than README.md allows.
+  // No run makes up more cues, or has more nodes, than README.md allows.
   claim before sheet.improvise(cue_count, _) { cue_count <= 1_000_000 }
-  claim before Options.nodes(asked) { asked.lighting <= 100_000 and asked.sound <= 100_000 }
+  claim before cluster.perform(show, _, _) { show.nodes.size <= 200_000 }
 
   options = cli.read<Options>("cues") catch e { return cli.report(e) }
   if count_unplugs() > 1 {
