@@ -40,6 +40,19 @@ echo '30d 1s both Bows' > distant
 "$PROGRAM" distant --standby 365d --crash 0 > out
 grep -Eq '^  1  Bows +fired +fired +fired$' out
 
+# A desk asks for a cue all through a day's outage, and still plays it.
+echo '1d 1s sound Bows' > day
+"$PROGRAM" day --lighting 0 --standby 365d --seed 7 --unplug sound-1:0.3s-1d > out
+diff - out << 'END'
+cue  instruction  sound-1
+  1  Bows         fired
+
+node     crashes  fired  passed  skipped (late)  skipped (missing)  in doubt
+sound-1        0      1       0               0                  0         0
+
+Audit passed: every cue is logged, and none fired twice, late or out of order.
+END
+
 # A cable that's out for most of a long, rough show. The desk gets nothing once the messages that were
 # on their way have landed, and its log is still completed.
 "$PROGRAM" --cues 50000 --unplug sound-1:1h-12h --loss 40 --repeat 30 --timeline --summary > out
