@@ -88,7 +88,7 @@ The rules are in src/node.stet and src/manager.stet. src/desk.stet and src/booth
 
 `--cues` is at most 1,000,000, and `--lighting` and `--sound` are each at most 100,000. More is wrong input. A sheet may be longer. Every desk logs every cue, so time and memory grow with their product, and a run that's near both limits won't fit in memory.
 
-The audit judges each event as it happens, so the same cues take no more memory however long the show or an outage lasts. Only `--timeline` takes memory for all that it prints, which can be gigabytes: a desk that lacks cues lists them all at every `--retry`. The exception is a `--retry` of days, since each heartbeat that reaches a desk as it waits to retry leaves a timer until then. Ten days of that take 0.6 GB.
+The audit judges each event as it happens, so the same cues take no more memory however long the show or an outage lasts. Only `--timeline` takes memory for all that it prints, which can be gigabytes: a desk that lacks cues lists them all at every `--retry`. A `--delay` or a `--retry` of days takes memory too, since each heartbeat is held until it arrives, and one that reaches a desk as it waits to retry leaves a timer until then. Ten days of either take about 0.6 GB on three desks.
 
 Two kinds of show are slow to simulate:
 
