@@ -20,7 +20,7 @@ Each run prints the nodes' logs, their totals and an audit. The last one's timel
     4.665s  sound-1     restarts
     4.669s  sound-1     logs cue 5 as in doubt
 
-A cue sheet has a line for each cue, in time order, such as `2.2s 800ms sound Thunder`: when it's to play, how long it's good for, who it's for (`lighting`, `sound` or `both`) and what to do. `--help` lists the faults that you can set. The exit code is 0 if the audit passes, 1 if it fails, 2 for wrong input and 3 if output was lost.
+A cue sheet has a line for each cue, in time order, such as `2.2s 800ms sound Thunder`: when it's to play, how long it's good for, who it's for (`lighting`, `sound` or `both`) and what to do. Its lifetime counts from that time, and a cue for both departments is every desk's own. `--help` lists the faults that you can set. The exit code is 0 if the audit passes, 1 if it fails, 2 for wrong input and 3 if output was lost.
 
 ### Standby
 
@@ -42,7 +42,7 @@ In that run, cues 3 and 4 play on time with no GO, while the manager is down:
 
 ### A pulled cable
 
-`--unplug NODE:FROM-TO` cuts one node off for one stretch, so that you can see how much standby a show needs. NODE is `manager` or a desk's name in the report. FROM and TO are on the manager's clock, written as on the sheet, and each is from 0s to a year. Every message that's sent to or by that node from FROM up to but not including TO is lost, while one that's already on its way still arrives. The node stays up and isn't told, and the random faults go on as well, unless you turn them off:
+`--unplug NODE:FROM-TO` cuts one node off for one stretch, so that you can see how much standby a show needs. NODE is `manager` or a desk's name, exactly as the report gives it. FROM and TO are on the manager's clock, written with no spaces as on the sheet, and each is from 0s to a year. Every message that's sent to or by that node from FROM up to but not including TO is lost, while one that's already on its way still arrives. The node stays up and isn't told, and the random faults go on as well, unless you turn them off:
 
     tmp/main examples/tempest.cues --lighting 0 --loss 0 --crash 0 --unplug sound-1:1.5s-3.5s --timeline
 
@@ -137,4 +137,4 @@ The proofs stop at the assumptions under "How it works". Those about firings, lo
 - That memory doesn't grow with the length of a show or an outage. This is measured on generated shows, with a `--retry` of up to a minute, and by hand on a three-hour show (slow/three_hours.sh).
 - The options' defaults, which values are accepted and how the rest are refused, `--seed` and `--cues`, the cue sheet's reader, reading `--unplug` and finding the node that it names, the report and the audit itself. These are tested by examples.
 
-Every run is also audited against the cue sheet, for rules 1 to 8 and 10 in NOTES.md. The audit doesn't see saves, arrivals or what a desk holds, so it can't check rules 9, 11 and 12. Rule 13 is tested by seeded runs whose whole output is fixed.
+Every run is also audited against the cue sheet, for rules 1 to 8 and 10 in NOTES.md. The audit doesn't see saves, arrivals or what a desk holds, so it can't check rules 9, 11 and 12.
