@@ -14,7 +14,47 @@ fn with_tool(scene: fn()) {
   )
 }
 
-const perfect = "--lighting 1 --loss 0 --repeat 0 --crash 0 --delay 0s --write 0s --clock-error 0s"
+const no_faults = "--loss 0 --repeat 0 --crash 0 --delay 0s --write 0s --clock-error 0s"
+
+// Runs a sheet, and expects just this output.
+fn expect_output(cue_sheet: Str, arguments: Str, expected: Str, exit_code: u8 = 0) {
+  with_tool(() => {
+    write_file("show.cues", cue_sheet)
+    expect run_command("show.cues {arguments}")
+      == CommandResult { exit_code, stdout: "{expected}\n" }
+  })
+}
+
+// Expects the command to print nothing but this message, and to exit with 2.
+fn expect_refusal(arguments: Str, message: Str) {
+  with_tool(() => {
+    expect run_command(arguments) == CommandResult { exit_code: 2, stderr: "cues: {message}\n" }
+  })
+}
+
+const tempest = """
+  # time  lifetime  department  instruction
+  0s      3s        lighting    House lights out
+  1s      2s        sound       Wind rises
+  2s      400ms     lighting    Lightning
+  2.2s    800ms     sound       Thunder
+  4s      2s        both        The ship splits
+  """
+
+const four_sounds = """
+  1s 500ms sound Wind
+  2s 800ms sound Thunder
+  3s 2s sound Rain
+  6s 1s sound Bell
+  """
+
+const storm_to_bows = """
+  1s 500ms both Storm
+  2s 400ms lighting Lightning
+  2.2s 800ms sound Thunder
+  3s 2s lighting Dawn
+  6s 1s both Bows
+  """
 
 test "a sheet's show is reported cue by cue" with scenarios {
   expected = """
@@ -31,7 +71,7 @@ test "a sheet's show is reported cue by cue" with scenarios {
 
     """
   with_tool(() => {
-    expect run_command("show {perfect}") == CommandResult { stdout: expected }
+    expect run_command("show --lighting 1 {no_faults}") == CommandResult { stdout: expected }
   })
 }
 
@@ -133,39 +173,31 @@ test "--summary leaves out the table of cues, and nothing else" with scenarios {
 }
 
 test "wrong input is refused" with scenarios {
-  with_tool(() => {
-    expect run_command("bad") == CommandResult {
-      exit_code: 2,
-      stderr: "cues: line 1: the department has to be lighting, sound or both\n",
-    }
+  expect_refusal("bad", "line 1: the department has to be lighting, sound or both")
+  expect_refusal("absent", `"absent": no such file or folder`)
 
-    for arguments in [
-      "absent",
-      "show --cues 3",
-      "--loss 101",
-      "--retry 0s",
-      "--heartbeat 0s",
-      "--delay=-1s",
-      "--standby=-1s",
-      "--downtime 366d",
-      "--retry 366d",
-      "--lighting 0 --sound 0",
-    ] {
-      refusal = run_command(arguments)
-      expect refusal.exit_code == 2 and refusal.stdout == ""
-    }
-  })
+  for (arguments, message) in [
+    ("show --cues 3", "--cues can't be used with a SHEET"),
+    ("--loss 101", "--loss must be 0 to 100"),
+    ("--retry 0s", "--retry: has to be above 0s, and at most a year"),
+    ("--retry 366d", "--retry: has to be above 0s, and at most a year"),
+    ("--heartbeat 0s", "--heartbeat: has to be above 0s, and at most a year"),
+    ("--delay=-1s", "--delay has to be a length of time, such as 250ms, 30s or 1h30m"),
+    ("--standby=-1s", "--standby has to be a length of time, such as 250ms, 30s or 1h30m"),
+    ("--downtime 366d", "--downtime: has to be from 0s to a year"),
+    ("--lighting 0 --sound 0", "there has to be a lighting or a sound node"),
+  ] {
+    expect_refusal(arguments, "{message} (see --help)")
+  }
 }
 
 const slowest = "--lighting 0 --write 365d --heartbeat 365d --retry 365d --summary"
 
 test "a show that would outlast the simulated clock is refused" with scenarios {
-  with_tool(() => {
-    expect run_command("--cues 40000 {slowest}") == CommandResult {
-      exit_code: 2,
-      stderr: "cues: --write times the number of cues has to be at most 1000 years\n",
-    }
-  })
+  expect_refusal(
+    "--cues 40000 {slowest}",
+    "--write times the number of cues has to be at most 1000 years",
+  )
 }
 
 test "the longest show that's allowed fits the clock, with every delay at its limit"
@@ -186,22 +218,14 @@ test "the timeline tells the story, and a sheet can't put control codes in it" w
     1.050s  sound-1     logs cue 1 as fired
     """
   with_tool(() => {
-    expect run_command("bell --timeline {perfect}").stdout.cut_text("\n\n").0 == expected
-  })
-}
-
-// Runs a sheet with one lighting desk, and expects this report and a clean audit.
-fn expect_report(cue_sheet: Str, arguments: Str, tables: Str) {
-  verdict = "Audit passed: every cue is logged, and none fired twice, late or out of order."
-  with_tool(() => {
-    write_file("show.cues", cue_sheet)
-    expect run_command("show.cues --lighting 1 --repeat 0 {arguments}")
-      == CommandResult { stdout: "{tables}\n\n{verdict}\n" }
+    expect run_command("bell --timeline --lighting 1 {no_faults}").stdout.cut_text("\n\n").0
+      == expected
   })
 }
 
 // The desk misses cue 1 and gets cue 2, and no repair comes in time.
-const first_cue_lost = "--sound 0 --loss 50 --crash 0 --heartbeat 1h --retry 1h --seed 21"
+const first_cue_lost =
+  "--lighting 1 --sound 0 --repeat 0 --loss 50 --crash 0 --heartbeat 1h --retry 1h --seed 21"
 
 test "a lost cue of the other department's doesn't hold up a desk" with scenarios {
   expected = """
@@ -211,8 +235,10 @@ test "a lost cue of the other department's doesn't hold up a desk" with scenario
 
     node        crashes  fired  passed  skipped (late)  skipped (missing)  in doubt
     lighting-1        0      1       1               0                  0         0
+
+    Audit passed: every cue is logged, and none fired twice, late or out of order.
     """
-  expect_report("0s 10s sound Rain\n1s 500ms lighting Flash\n", first_cue_lost, expected)
+  expect_output("0s 10s sound Rain\n1s 500ms lighting Flash\n", first_cue_lost, expected)
 }
 
 test "a lost cue for both departments holds up later ones until it expires" with scenarios {
@@ -223,8 +249,10 @@ test "a lost cue for both departments holds up later ones until it expires" with
 
     node        crashes  fired  passed  skipped (late)  skipped (missing)  in doubt
     lighting-1        0      0       0               1                  1         0
+
+    Audit passed: every cue is logged, and none fired twice, late or out of order.
     """
-  expect_report("0s 10s both Storm\n1s 500ms lighting Flash\n", first_cue_lost, expected)
+  expect_output("0s 10s both Storm\n1s 500ms lighting Flash\n", first_cue_lost, expected)
 }
 
 test "a cue that expired before a desk heard of it is skipped, whoever it was for" with scenarios {
@@ -236,8 +264,10 @@ test "a cue that expired before a desk heard of it is skipped, whoever it was fo
     node        crashes  fired  passed  skipped (late)  skipped (missing)  in doubt
     lighting-1        0      1       0               0                  1         0
     lighting-1 skipped 0 of its own cues, and 1 of the other department's.
+
+    Audit passed: every cue is logged, and none fired twice, late or out of order.
     """
-  expect_report("0s 500ms sound Rain\n1s 500ms lighting Flash\n", first_cue_lost, expected)
+  expect_output("0s 500ms sound Rain\n1s 500ms lighting Flash\n", first_cue_lost, expected)
 }
 
 test "a desk that has missed 99 cues catches up in time for the next" with scenarios {
@@ -245,10 +275,12 @@ test "a desk that has missed 99 cues catches up in time for the next" with scena
   expected = """
     node        crashes  fired  passed  skipped (late)  skipped (missing)  in doubt
     lighting-1        1      2       0               0                 99         0
+
+    Audit passed: every cue is logged, and none fired twice, late or out of order.
     """
-  expect_report(
+  expect_output(
     "{chase}27.3s 500ms lighting Blackout\n",
-    "--sound 0 --loss 0 --delay 0s --crash 1 --downtime 1m --seed 1042 --summary",
+    "--lighting 1 --sound 0 --repeat 0 --loss 0 --delay 0s --crash 1 --downtime 1m --seed 1042 --summary",
     expected,
   )
 }
@@ -258,10 +290,12 @@ test "a burst of the other department's cues doesn't cost the cue after it" with
   expected = """
     node        crashes  fired  passed  skipped (late)  skipped (missing)  in doubt
     lighting-1        0      1     100               0                  0         0
+
+    Audit passed: every cue is logged, and none fired twice, late or out of order.
     """
-  expect_report(
+  expect_output(
     "{layers}0s 500ms lighting Flash\n",
-    "--sound 0 --loss 0 --delay 0s --crash 0 --summary",
+    "--lighting 1 --sound 0 --repeat 0 --loss 0 --delay 0s --crash 0 --summary",
     expected,
   )
 }
@@ -285,16 +319,10 @@ test "each desk fires its own part of a burst, and passes the rest" with scenari
     node        crashes  fired  passed  skipped (late)  skipped (missing)  in doubt
     lighting-1        0      2       3               0                  0         0
     sound-1           0      4       1               0                  0         0
-    """
-  expect_report(burst, "--loss 0 --delay 0s --crash 0", expected)
-}
 
-fn expect_output(cue_sheet: Str, arguments: Str, expected: Str, exit_code: u8 = 0) {
-  with_tool(() => {
-    write_file("show.cues", cue_sheet)
-    expect run_command("show.cues {arguments}")
-      == CommandResult { exit_code, stdout: "{expected}\n" }
-  })
+    Audit passed: every cue is logged, and none fired twice, late or out of order.
+    """
+  expect_output(burst, "--lighting 1 --repeat 0 --loss 0 --delay 0s --crash 0", expected)
 }
 
 test "cues are called ahead, and those that share a time get one GO" with scenarios {
@@ -304,8 +332,7 @@ test "cues are called ahead, and those that share a time get one GO" with scenar
     2.1s 400ms lighting Lightning
     2.1s 2s both The ship splits
     """
-  arguments = "--standby 1s --lighting 1 --sound 0 --loss 0 --repeat 0 --crash 0 --delay 0s "
-    + "--write 0s --clock-error 0s --margin 20ms --timeline"
+  arguments = "--standby 1s --lighting 1 --sound 0 {no_faults} --margin 20ms --timeline"
   expected = """
       time  node        event
     0.000s  manager     calls cue 1 for lighting, to play at 0.000s, good until 3.000s
@@ -344,8 +371,7 @@ test "a GO plays a cue that the clock alone wouldn't, but a cue that's too short
     7.1s 1s sound Thunder
     9.1s 2s lighting Fade up to dawn
     """
-  arguments = "--standby 3s --lighting 1 --sound 0 --loss 0 --repeat 0 --crash 0 --delay 0s "
-    + "--write 0s --clock-error 0s --margin 500ms --timeline"
+  arguments = "--standby 3s --lighting 1 --sound 0 {no_faults} --margin 500ms --timeline"
   expected = """
       time  node        event
     0.100s  manager     calls cue 1 for lighting, to play at 3.100s, good until 3.700s
@@ -471,14 +497,6 @@ test "a clock that's faster than the margin plays a cue early, and the audit fai
 }
 
 test "a standby of 0s changes nothing" with scenarios {
-  cue_sheet = """
-    # time  lifetime  department  instruction
-    0s      3s        lighting    House lights out
-    1s      2s        sound       Wind rises
-    2s      400ms     lighting    Lightning
-    2.2s    800ms     sound       Thunder
-    4s      2s        both        The ship splits
-    """
   arguments = "--standby 0s --lighting 1 --seed 94 --timeline"
   expected = """
       time  node        event
@@ -529,28 +547,16 @@ test "a standby of 0s changes nothing" with scenarios {
 
     Audit passed: every cue is logged, and none fired twice, late or out of order.
     """
-  expect_output(cue_sheet, arguments, expected)
+  expect_output(tempest, arguments, expected)
 }
 
 test "a standby is at most a year" with scenarios {
-  with_tool(() => {
-    expect run_command("show --standby 365d").exit_code == 0
-    expect run_command("show --standby 9000h") == CommandResult {
-      exit_code: 2,
-      stderr: "cues: --standby: has to be from 0s to a year (see --help)\n",
-    }
-  })
+  with_tool(() => { expect run_command("show --standby 365d").exit_code == 0 })
+
+  expect_refusal("show --standby 9000h", "--standby: has to be from 0s to a year (see --help)")
 }
 
-const no_faults = "--loss 0 --repeat 0 --crash 0 --delay 0s --write 0s --clock-error 0s"
-
 test "an unplugged desk misses cues, and catches up once it's plugged back in" with scenarios {
-  cue_sheet = """
-    1s 500ms sound Wind
-    2s 800ms sound Thunder
-    3s 2s sound Rain
-    6s 1s sound Bell
-    """
   arguments = "--unplug sound-1:1.5s-3.5s --lighting 0 --timeline"
   expected = """
       time  node     event
@@ -583,16 +589,10 @@ test "an unplugged desk misses cues, and catches up once it's plugged back in" w
 
     Audit passed: every cue is logged, and none fired twice, late or out of order.
     """
-  expect_output(cue_sheet, "{arguments} {no_faults}", expected)
+  expect_output(four_sounds, "{arguments} {no_faults}", expected)
 }
 
 test "cues on standby play while their desk is unplugged" with scenarios {
-  cue_sheet = """
-    1s 500ms sound Wind
-    2s 800ms sound Thunder
-    3s 2s sound Rain
-    6s 1s sound Bell
-    """
   arguments = "--unplug sound-1:1.5s-3.5s --standby 2.5s --margin 50ms --lighting 0 --timeline"
   expected = """
       time  node     event
@@ -626,7 +626,7 @@ test "cues on standby play while their desk is unplugged" with scenarios {
 
     Audit passed: every cue is logged, and none fired twice, late or out of order.
     """
-  expect_output(cue_sheet, "{arguments} {no_faults}", expected)
+  expect_output(four_sounds, "{arguments} {no_faults}", expected)
 }
 
 test "a cue that's called as the manager is unplugged is lost, and then repaired" with scenarios {
@@ -662,13 +662,6 @@ test "a cue that's called as the manager is unplugged is lost, and then repaired
 }
 
 test "unplugging one desk leaves the others alone" with scenarios {
-  cue_sheet = """
-    1s 500ms both Storm
-    2s 400ms lighting Lightning
-    2.2s 800ms sound Thunder
-    3s 2s lighting Dawn
-    6s 1s both Bows
-    """
   arguments = "--unplug lighting-2:1.5s-3.5s"
   expected = """
     cue  instruction  lighting-1  lighting-2         sound-1
@@ -686,17 +679,10 @@ test "unplugging one desk leaves the others alone" with scenarios {
 
     Audit passed: every cue is logged, and none fired twice, late or out of order.
     """
-  expect_output(cue_sheet, "{arguments} {no_faults}", expected)
+  expect_output(storm_to_bows, "{arguments} {no_faults}", expected)
 }
 
 test "unplugging the manager cuts off every desk" with scenarios {
-  cue_sheet = """
-    1s 500ms both Storm
-    2s 400ms lighting Lightning
-    2.2s 800ms sound Thunder
-    3s 2s lighting Dawn
-    6s 1s both Bows
-    """
   arguments = "--unplug manager:1.5s-3.5s"
   expected = """
     cue  instruction  lighting-1         lighting-2         sound-1
@@ -716,7 +702,7 @@ test "unplugging the manager cuts off every desk" with scenarios {
 
     Audit passed: every cue is logged, and none fired twice, late or out of order.
     """
-  expect_output(cue_sheet, "{arguments} {no_faults}", expected)
+  expect_output(storm_to_bows, "{arguments} {no_faults}", expected)
 }
 
 test "a cable can be out for minutes, between a call and its GO" with scenarios {
@@ -754,34 +740,22 @@ test "a cable can be out for minutes, between a call and its GO" with scenarios 
   expect_output(cue_sheet, "{arguments} {no_faults}", expected)
 }
 
-fn expect_unplug_refused(arguments: Str, message: Str) {
-  with_tool(() => {
-    write_file(
-      "show.cues",
-      "1s 500ms sound Wind\n2s 800ms sound Thunder\n3s 2s sound Rain\n6s 1s sound Bell\n",
-    )
-
-    expect run_command("show.cues --unplug {arguments}")
-      == CommandResult { exit_code: 2, stderr: "cues: {message}\n" }
-  })
-}
-
 test "--unplug has to name one of the show's nodes, just as the report does" with scenarios {
   name = each("sound-2", "sound-0", "sound-01", "sound", "Sound-1", "booth", "manager-1", "")
-  expect_unplug_refused("{name}:1s-2s", "--unplug: the show has no such node")
-  expect_unplug_refused("lighting-1:1s-2s --lighting 0", "--unplug: the show has no such node")
+  message = "--unplug: the show has no such node"
+  expect_refusal("show --unplug {name}:1s-2s", message)
+  expect_refusal("show --unplug lighting-1:1s-2s --lighting 0", message)
 }
 
 test "--unplug has to end after it begins" with scenarios {
-  expect_unplug_refused(
-    each("sound-1:2s-2s", "manager:1m-59s"),
-    "--unplug: TO has to be after FROM",
-  )
+  cable = each("sound-1:2s-2s", "manager:1m-59s")
+  expect_refusal("show --unplug {cable}", "--unplug: TO has to be after FROM")
 }
 
 test "--unplug is refused in any other form" with scenarios {
-  expect_unplug_refused(
-    each("sound-1", "sound-1:1s-366d"),
+  cable = each("sound-1", "sound-1:1s-366d")
+  expect_refusal(
+    "show --unplug {cable}",
     "--unplug has to look like sound-1:1.5s-3.5s, with each time from 0s to a year (see --help)",
   )
 }
@@ -793,14 +767,10 @@ test "--help describes --unplug" with scenarios {
 }
 
 test "a second cable is refused" with scenarios {
-  with_tool(() => {
-    write_file("show.cues", "1s 1s sound Wind\n10s 1s sound Thunder\n20s 1s sound Bell\n")
-    cables = "--unplug sound-1:0s-2s --unplug manager:25s-26s"
-    expect run_command("show.cues --lighting 0 --loss 0 --crash 0 {cables}") == CommandResult {
-      exit_code: 2,
-      stderr: "cues: --unplug can only be given once (see --help)\n",
-    }
-  })
+  expect_refusal(
+    "show --lighting 0 --loss 0 --crash 0 --unplug sound-1:0s-2s --unplug manager:25s-26s",
+    "--unplug can only be given once (see --help)",
+  )
 }
 
 // A cable's stretch begins at the second that's given, so that two can be the same.
@@ -853,14 +823,6 @@ test "for every other option, the last one counts" with scenarios {
 }
 
 test "the totals say how many of a desk's skips were the other department's" with scenarios {
-  cue_sheet = """
-    # time  lifetime  department  instruction
-    0s      3s        lighting    House lights out
-    1s      2s        sound       Wind rises
-    2s      400ms     lighting    Lightning
-    2.2s    800ms     sound       Thunder
-    4s      2s        both        The ship splits
-    """
   arguments = "--lighting 0 --loss 0 --crash 0 --unplug sound-1:1.5s-3.5s"
   expected = """
     cue  instruction       sound-1
@@ -876,7 +838,7 @@ test "the totals say how many of a desk's skips were the other department's" wit
 
     Audit passed: every cue is logged, and none fired twice, late or out of order.
     """
-  expect_output(cue_sheet, arguments, expected)
+  expect_output(tempest, arguments, expected)
 }
 
 test "only a desk that skipped the other department's cues gets a line, even with --summary"
@@ -889,8 +851,8 @@ test "only a desk that skipped the other department's cues gets a line, even wit
     5s 10ms sound Snap
     6s 2s lighting Dawn
     """
-  arguments = "--lighting 2 --sound 2 --loss 100 --loss 0 --repeat 0 --crash 0 --delay 0s "
-    + "--write 0s --clock-error 0s --margin 20ms --unplug sound-2:1.5s-3.5s --summary"
+  arguments = "--lighting 2 --sound 2 --loss 100 {no_faults} --margin 20ms "
+    + "--unplug sound-2:1.5s-3.5s --summary"
   expected = """
     node        crashes  fired  passed  skipped (late)  skipped (missing)  in doubt
     lighting-1        0      3       3               0                  0         0
@@ -991,16 +953,9 @@ test "cues that were never sent are still repaired, and get their GO" with scena
 }
 
 test "a count that's over its limit is refused" with scenarios {
-  with_tool(() => {
-    for (option, limit) in [("--lighting", 100_000), ("--sound", 100_000), ("--cues", 1_000_000)] {
-      for count in [100_000_000_000_000, limit + 1] {
-        expect run_command("{option} {count} --summary") == CommandResult {
-          exit_code: 2,
-          stderr: "cues: {option} must be 0 to {limit} (see --help)\n",
-        }
-      }
-    }
-  })
+  (option, limit) = each(("--lighting", 100_000), ("--sound", 100_000), ("--cues", 1_000_000))
+  count = each(100_000_000_000_000, limit + 1)
+  expect_refusal("{option} {count} --summary", "{option} must be 0 to {limit} (see --help)")
 }
 
 test "--help gives each count's limit" with scenarios {
