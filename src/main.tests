@@ -1,7 +1,7 @@
 // These tests run the real main on a simulated machine.
 import server/scenarios { CommandResult, run_command, write_file }
 
-fn with_tool(scene: fn()) {
+pub fn with_tool(scene: fn()) {
   scenarios.run(
     main,
     autostart: false,
@@ -26,7 +26,7 @@ fn expect_output(cue_sheet: Str, arguments: Str, expected: Str, exit_code: u8 = 
 }
 
 // Expects the command to print nothing but this message, and to exit with 2.
-fn expect_refusal(arguments: Str, message: Str) {
+pub fn expect_refusal(arguments: Str, message: Str) {
   with_tool(() => {
     expect run_command(arguments) == CommandResult { exit_code: 2, stderr: "cues: {message}\n" }
   })
@@ -75,85 +75,6 @@ test "a sheet's show is reported cue by cue" with scenarios {
   })
 }
 
-// Returns the timeline of a show that's set up without the command's help.
-fn direct_run(
-  seed: u64,
-  cue_count: Size,
-  nodes: [Config],
-  heartbeat: Interval,
-  trouble: Faults,
-) -> Text {
-  var rng = random.new(seed)
-  show = Show { calls: sheet.improvise(cue_count, edit rng), nodes, heartbeat }
-  report.timeline(show, cluster.perform(show, Dice(trouble, rng)).history)
-}
-
-fn configs(lighting: Size, sound: Size, margin: Span, retry: Interval) -> List<Config> {
-  List.filled(lighting, Config { department: :lighting, margin, retry })
-    + List.filled(sound, Config { department: :sound, margin, retry })
-}
-
-fn expect_timeline(arguments: Str, expected: Str) {
-  with_tool(() => {
-    expect run_command(arguments).stdout.starts_with("{expected}\n")
-  })
-}
-
-test "with no options, the show is the one that --help describes" with scenarios {
-  trouble = Faults {
-    loss: 20,
-    repeat: 10,
-    max_delay: 80ms,
-    max_write: 20ms,
-    max_clock_error: 20ms,
-    crash: 15,
-    max_downtime: 2s,
-  }
-
-  expect_timeline("--timeline", direct_run(1, 12, configs(2, 1, 20ms, 150ms), 200ms, trouble))
-}
-
-test "every option can be set below its default" with scenarios {
-  arguments = "--timeline --seed 0 --cues 11 --lighting 1 --sound 0 --margin 7ms --retry 30ms "
-    + "--heartbeat 130ms --loss 15 --repeat 2 --delay 60ms --write 3ms --clock-error 5ms "
-    + "--crash 9 --downtime 500ms"
-  trouble = Faults {
-    loss: 15,
-    repeat: 2,
-    max_delay: 60ms,
-    max_write: 3ms,
-    max_clock_error: 5ms,
-    crash: 9,
-    max_downtime: 500ms,
-  }
-
-  expect_timeline(arguments, direct_run(0, 11, configs(1, 0, 7ms, 30ms), 130ms, trouble))
-}
-
-test "every option can be set above its default" with scenarios {
-  arguments = "--timeline --seed 9 --cues 40 --lighting 3 --sound 2 --margin 90ms --retry 400ms "
-    + "--heartbeat 700ms --loss 60 --repeat 80 --delay 300ms --write 45ms --clock-error 70ms "
-    + "--crash 50 --downtime 5s"
-  trouble = Faults {
-    loss: 60,
-    repeat: 80,
-    max_delay: 300ms,
-    max_write: 45ms,
-    max_clock_error: 70ms,
-    crash: 50,
-    max_downtime: 5s,
-  }
-
-  expect_timeline(arguments, direct_run(9, 40, configs(3, 2, 90ms, 400ms), 700ms, trouble))
-}
-
-test "a seed repeats a run" with scenarios {
-  with_tool(() => {
-    expect run_command("--seed 5") == run_command("--seed 5")
-    expect run_command("--seed 5") != run_command("--seed 6")
-  })
-}
-
 test "bad clocks make cues play late and desks wait too long, unless the margin covers them"
     with scenarios {
   with_tool(() => {
@@ -169,43 +90,6 @@ test "bad clocks make cues play late and desks wait too long, unless the margin 
 test "--summary leaves out the table of cues, and nothing else" with scenarios {
   with_tool(() => {
     expect run_command("show --summary").stdout == run_command("show").stdout.cut_text("\n\n").1
-  })
-}
-
-test "wrong input is refused" with scenarios {
-  expect_refusal("bad", "line 1: the department has to be lighting, sound or both")
-  expect_refusal("absent", `"absent": no such file or folder`)
-
-  for (arguments, message) in [
-    ("show --cues 3", "--cues can't be used with a SHEET"),
-    ("--loss 101", "--loss must be 0 to 100"),
-    ("--retry 0s", "--retry: has to be above 0s, and at most a year"),
-    ("--retry 366d", "--retry: has to be above 0s, and at most a year"),
-    ("--heartbeat 0s", "--heartbeat: has to be above 0s, and at most a year"),
-    ("--delay=-1s", "--delay has to be a length of time, such as 250ms, 30s or 1h30m"),
-    ("--standby=-1s", "--standby has to be a length of time, such as 250ms, 30s or 1h30m"),
-    ("--downtime 366d", "--downtime: has to be from 0s to a year"),
-    ("--lighting 0 --sound 0", "there has to be a lighting or a sound node"),
-  ] {
-    expect_refusal(arguments, "{message} (see --help)")
-  }
-}
-
-const slowest = "--lighting 0 --write 365d --heartbeat 365d --retry 365d --summary"
-
-test "a show that would outlast the simulated clock is refused" with scenarios {
-  expect_refusal(
-    "--cues 40000 {slowest}",
-    "--write times the number of cues has to be at most 1000 years",
-  )
-}
-
-test "the longest show that's allowed fits the clock, with every delay at its limit"
-    with scenarios {
-  longest = "{slowest} --delay 365d --downtime 365d --clock-error 365d --crash 100"
-  with_tool(() => {
-    expect run_command("--cues 1000 {longest}").exit_code == 0
-    expect run_command("--cues 1001 {longest}").exit_code == 2
   })
 }
 
@@ -550,12 +434,6 @@ test "a standby of 0s changes nothing" with scenarios {
   expect_output(tempest, arguments, expected)
 }
 
-test "a standby is at most a year" with scenarios {
-  with_tool(() => { expect run_command("show --standby 365d").exit_code == 0 })
-
-  expect_refusal("show --standby 9000h", "--standby: has to be from 0s to a year (see --help)")
-}
-
 test "an unplugged desk misses cues, and catches up once it's plugged back in" with scenarios {
   arguments = "--unplug sound-1:1.5s-3.5s --lighting 0 --timeline"
   expected = """
@@ -740,88 +618,6 @@ test "a cable can be out for minutes, between a call and its GO" with scenarios 
   expect_output(cue_sheet, "{arguments} {no_faults}", expected)
 }
 
-test "--unplug has to name one of the show's nodes, just as the report does" with scenarios {
-  name = each("sound-2", "sound-0", "sound-01", "sound", "Sound-1", "booth", "manager-1", "")
-  message = "--unplug: the show has no such node"
-  expect_refusal("show --unplug {name}:1s-2s", message)
-  expect_refusal("show --unplug lighting-1:1s-2s --lighting 0", message)
-}
-
-test "--unplug has to end after it begins" with scenarios {
-  cable = each("sound-1:2s-2s", "manager:1m-59s")
-  expect_refusal("show --unplug {cable}", "--unplug: TO has to be after FROM")
-}
-
-test "--unplug is refused in any other form" with scenarios {
-  cable = each("sound-1", "sound-1:1s-366d")
-  expect_refusal(
-    "show --unplug {cable}",
-    "--unplug has to look like sound-1:1.5s-3.5s, with each time from 0s to a year (see --help)",
-  )
-}
-
-test "--help describes --unplug" with scenarios {
-  with_tool(() => {
-    expect run_command("--help").stdout.contains("--unplug NODE:FROM-TO  pull a node's cable")
-  })
-}
-
-test "a second cable is refused" with scenarios {
-  expect_refusal(
-    "show --lighting 0 --loss 0 --crash 0 --unplug sound-1:0s-2s --unplug manager:25s-26s",
-    "--unplug can only be given once (see --help)",
-  )
-}
-
-// A cable's stretch begins at the second that's given, so that two can be the same.
-type Argument = cable(Second) | joined_cable(Second) | seed(u8)
-type Second = Int where 0 <= it <= 2
-
-fn Argument.word(self) -> Text {
-  match self {
-    :cable(from) => "--unplug sound-1:{from}s-5s"
-    :joined_cable(from) => "--unplug=manager:{from}s-5s"
-    :seed(seed) => "--seed {seed}"
-  }
-}
-
-test "a run either pulls every cable that it's given, or is refused" (arguments: List<Argument>)
-    with scenarios {
-  cable_count = arguments.count(argument => argument is not :seed(_))
-  with_tool(() => {
-    run = run_command((["show --timeline"] + arguments.map(argument => argument.word())).join(" "))
-    if run.exit_code == 0 {
-      expect run.stdout.count("is unplugged") == cable_count
-    } else {
-      expect cable_count > 1
-      expect run.exit_code == 2 and run.stdout == "" and run.stderr.contains("--unplug")
-    }
-  })
-}
-
-test "a sheet that's named like --unplug isn't a second cable" with scenarios {
-  with_tool(() => {
-    write_file("--unplug", "1s 1s sound Wind\n")
-    expect run_command("--unplug manager:1s-2s -- --unplug").exit_code == 0
-  })
-}
-
-test "for every other option, the last one counts" with scenarios {
-  (first, last) = each(
-    ("--cues 5", "--cues 7"),
-    ("--cues 1000001", "--cues 7"),
-    ("--lighting 5", "--lighting 1"),
-    ("--sound 0", "--sound 2"),
-    ("--seed 5", "--seed 7"),
-    ("--standby 5s", "--standby 1s"),
-    ("--loss 100", "--loss 0"),
-    ("--margin 1s", "--margin 30ms"),
-  )
-  with_tool(() => {
-    expect run_command("--timeline {first} {last}") == run_command("--timeline {last}")
-  })
-}
-
 test "the totals say how many of a desk's skips were the other department's" with scenarios {
   arguments = "--lighting 0 --loss 0 --crash 0 --unplug sound-1:1.5s-3.5s"
   expected = """
@@ -950,19 +746,4 @@ test "cues that were never sent are still repaired, and get their GO" with scena
     Audit passed: every cue is logged, and none fired twice, late or out of order.
     """
   expect_output(cue_sheet, arguments, expected)
-}
-
-test "a count that's over its limit is refused" with scenarios {
-  (option, limit) = each(("--lighting", 100_000), ("--sound", 100_000), ("--cues", 1_000_000))
-  count = each(100_000_000_000_000, limit + 1)
-  expect_refusal("{option} {count} --summary", "{option} must be 0 to {limit} (see --help)")
-}
-
-test "--help gives each count's limit" with scenarios {
-  with_tool(() => {
-    help = run_command("--help").stdout
-    expect help.contains("how many cues to make up (default: 12) (0 to 1000000)")
-    expect help.contains("how many lighting nodes there are (0 to 100000)")
-    expect help.contains("how many sound nodes there are (0 to 100000)")
-  })
 }
