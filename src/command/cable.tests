@@ -143,6 +143,26 @@ test "unplugging one desk leaves the others alone" with scenarios {
   expect_output(storm_to_bows, "{arguments} {no_faults}", expected)
 }
 
+test "the first of several desks can be unplugged, and the rest play on" with scenarios {
+  cue_sheet = """
+    1s 500ms both Storm
+    2s 400ms both Flash
+    6s 1s both Bows
+    """
+  arguments = "--lighting 3 --sound 2 --unplug lighting-1:1.5s-3.5s --summary {no_faults}"
+  expected = """
+    node        crashes  fired  passed  skipped (late)  skipped (missing)  in doubt
+    lighting-1        0      2       0               0                  1         0
+    lighting-2        0      3       0               0                  0         0
+    lighting-3        0      3       0               0                  0         0
+    sound-1           0      3       0               0                  0         0
+    sound-2           0      3       0               0                  0         0
+
+    Audit passed: every cue is logged, and none fired twice, late or out of order.
+    """
+  expect_output(cue_sheet, arguments, expected)
+}
+
 test "unplugging the manager cuts off every desk" with scenarios {
   arguments = "--unplug manager:1.5s-3.5s"
   expected = """
@@ -199,4 +219,30 @@ test "a cable can be out for minutes, between a call and its GO" with scenarios 
     Audit passed: every cue is logged, and none fired twice, late or out of order.
     """
   expect_output(cue_sheet, "{arguments} {no_faults}", expected)
+}
+
+test "a desk that's unplugged past the show completes its log at the next heartbeat"
+    with scenarios {
+  cue_sheet = """
+    1s 1s sound Wind
+    2s 1s sound Bows
+    """
+  arguments = "--lighting 0 --unplug sound-1:1.5s-60.1s --timeline --summary {no_faults}"
+  expected = """
+       time  node     event
+     1.000s  manager  calls cue 1 for sound, good until 2.000s
+     1.000s  sound-1  FIRES cue 1: Wind
+     1.000s  sound-1  logs cue 1 as fired
+     1.500s  sound-1  is unplugged
+     2.000s  manager  calls cue 2 for sound, good until 3.000s
+     2.000s  sound-1  misses cue 2, lost on the network
+    60.100s  sound-1  is plugged back in
+    60.200s  sound-1  logs cue 2 as skipped (missing)
+
+    node     crashes  fired  passed  skipped (late)  skipped (missing)  in doubt
+    sound-1        0      1       0               0                  1         0
+
+    Audit passed: every cue is logged, and none fired twice, late or out of order.
+    """
+  expect_output(cue_sheet, arguments, expected)
 }

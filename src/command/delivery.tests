@@ -49,6 +49,31 @@ test "a cue that expired before a desk heard of it is skipped, whoever it was fo
   expect_output("0s 500ms sound Rain\n1s 500ms lighting Flash\n", first_cue_lost, expected)
 }
 
+test "with every message lost, the log is completed after the last deadline" with scenarios {
+  cue_sheet = """
+    1s 3.1s sound Wind
+    2s 1s lighting Flash
+    """
+  arguments = "--lighting 0 --loss 100 --repeat 0 --crash 0 --delay 0s --write 0s "
+    + "--clock-error 0s --timeline --summary"
+  expected = """
+      time  node     event
+    1.000s  manager  calls cue 1 for sound, good until 4.100s
+    1.000s  sound-1  misses cue 1, lost on the network
+    2.000s  manager  calls cue 2 for lighting, good until 3.000s
+    2.000s  sound-1  misses cue 2, lost on the network
+    4.200s  sound-1  logs cue 1 as skipped (missing)
+    4.200s  sound-1  logs cue 2 as skipped (missing)
+
+    node     crashes  fired  passed  skipped (late)  skipped (missing)  in doubt
+    sound-1        0      0       0               0                  2         0
+    sound-1 skipped 1 of its own cues, and 1 of the other department's.
+
+    Audit passed: every cue is logged, and none fired twice, late or out of order.
+    """
+  expect_output(cue_sheet, arguments, expected)
+}
+
 test "a desk that has missed 99 cues catches up in time for the next" with scenarios {
   chase = List.filled_by(100, i => "{i * 250}ms 200ms lighting Chase\n").join("")
   expected = """

@@ -1,6 +1,6 @@
 // The options' defaults, what they set, and how --help describes them.
 import random
-import server/scenarios { run_command }
+import server/scenarios { CommandResult, run_command }
 import ../cluster { Show }
 import ../faults { Dice, Faults }
 import ../main { with_tool }
@@ -100,6 +100,55 @@ test "a seed repeats a run" with scenarios {
   with_tool(() => {
     expect run_command("--seed 5") == run_command("--seed 5")
     expect run_command("--seed 5") != run_command("--seed 6")
+  })
+}
+
+test "with no sheet, the seed makes up the cues as well as the faults" with scenarios {
+  expected = """
+      time  node        event
+    1.408s  manager     calls cue 1 for sound, good until 2.300s
+    1.416s  lighting-1  crashes
+    1.451s  sound-1     FIRES cue 1: Church bell
+    1.463s  sound-1     logs cue 1 as fired
+    1.833s  lighting-1  restarts
+    2.037s  lighting-1  logs cue 1 as passed
+    2.514s  manager     calls cue 2 for lighting, good until 3.900s
+    2.514s  sound-1     misses cue 2, lost on the network
+    2.536s  lighting-1  FIRES cue 2: Fade up to dawn
+    2.552s  lighting-1  logs cue 2 as fired
+    2.609s  sound-1     logs cue 2 as passed
+    2.909s  manager     calls cue 3 for both, good until 5.800s
+    2.909s  lighting-1  misses cue 3, lost on the network
+    2.954s  sound-1     FIRES cue 3: The storm breaks
+    2.958s  sound-1     logs cue 3 as fired
+    3.052s  lighting-1  asks for cue 3
+    3.124s  manager     resends cue 3
+    3.175s  lighting-1  FIRES cue 3: The storm breaks
+    3.185s  lighting-1  logs cue 3 as fired
+    3.307s  manager     calls cue 4 for both, good until 5.500s
+    3.323s  sound-1     FIRES cue 4: Blackout and silence
+    3.338s  sound-1     logs cue 4 as fired
+    3.352s  lighting-1  FIRES cue 4: Blackout and silence
+    3.369s  lighting-1  logs cue 4 as fired
+    5.744s  lighting-1  crashes
+    6.223s  lighting-1  restarts
+
+    cue  instruction           lighting-1  sound-1
+      1  Church bell           passed      fired
+      2  Fade up to dawn       fired       passed
+      3  The storm breaks      fired       fired
+      4  Blackout and silence  fired       fired
+
+    node        crashes  fired  passed  skipped (late)  skipped (missing)  in doubt
+    lighting-1        2      3       1               0                  0         0
+    sound-1           0      3       1               0                  0         0
+
+    Audit passed: every cue is logged, and none fired twice, late or out of order.
+
+    """
+  with_tool(() => {
+    expect run_command("--cues 4 --lighting 1 --seed 3 --timeline")
+      == CommandResult { stdout: expected }
   })
 }
 

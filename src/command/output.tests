@@ -21,6 +21,20 @@ test "a sheet's show is reported cue by cue" with scenarios {
   })
 }
 
+test "a sheet with no cues gets empty tables, and passes the audit" with scenarios {
+  cue_sheet = "# No cues yet\n\n"
+  arguments = "--lighting 0"
+  expected = """
+    cue  instruction  sound-1
+
+    node     crashes  fired  passed  skipped (late)  skipped (missing)  in doubt
+    sound-1        0      0       0               0                  0         0
+
+    Audit passed: every cue is logged, and none fired twice, late or out of order.
+    """
+  expect_output(cue_sheet, arguments, expected)
+}
+
 test "--summary leaves out the table of cues, and nothing else" with scenarios {
   with_tool(() => {
     expect run_command("show --summary").stdout == run_command("show").stdout.cut_text("\n\n").1
@@ -160,6 +174,30 @@ test "a clock that's faster than the margin plays a cue early, and the audit fai
 
     Audit FAILED:
       lighting-1: cue 1 played early
+    """
+  expect_output(cue_sheet, arguments, expected, exit_code: 1)
+}
+
+test "a failed audit lists each stall once, among the late cues, in the order they came"
+    with scenarios {
+  cue_sheet = """
+    1s 500ms both Storm
+    3s 500ms both Flash
+    5s 500ms both Bows
+    """
+  arguments = "--lighting 1 --loss 50 --repeat 0 --crash 0 --delay 1s --write 0s "
+    + "--clock-error 1s --margin 0s --seed 11 --summary"
+  expected = """
+    node        crashes  fired  passed  skipped (late)  skipped (missing)  in doubt
+    lighting-1        0      1       0               0                  2         0
+    sound-1           0      3       0               0                  0         0
+
+    Audit FAILED:
+      sound-1: cue 1 was waited for past its deadline
+      sound-1: cue 1 played late
+      lighting-1: cue 1 was waited for past its deadline
+      sound-1: cue 2 was waited for past its deadline
+      sound-1: cue 2 played late
     """
   expect_output(cue_sheet, arguments, expected, exit_code: 1)
 }

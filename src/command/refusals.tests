@@ -1,5 +1,5 @@
 // Wrong input, and the limits on what's right.
-import server/scenarios { run_command, write_file }
+import server/scenarios { CommandResult, run_command, write_file }
 import ../main { expect_refusal, with_tool }
 
 test "wrong input is refused" with scenarios {
@@ -21,6 +21,16 @@ test "wrong input is refused" with scenarios {
   }
 }
 
+test "a cue that's out of order is refused by its line, even if lines end with CR" with scenarios {
+  with_tool(() => {
+    write_file("show.cues", "# Act 1\r2s 1s sound Bell\r\r1s 1s sound Horn\r")
+    expect run_command("show.cues") == CommandResult {
+      exit_code: 2,
+      stderr: "cues: line 4: this cue is earlier than the one before it\n",
+    }
+  })
+}
+
 test "a count that's over its limit is refused" with scenarios {
   (option, limit) = each(("--lighting", 100_000), ("--sound", 100_000), ("--cues", 1_000_000))
   count = each(100_000_000_000_000, limit + 1)
@@ -36,10 +46,9 @@ test "a standby is at most a year" with scenarios {
 const slowest = "--lighting 0 --write 365d --heartbeat 365d --retry 365d --summary"
 
 test "a show that would outlast the simulated clock is refused" with scenarios {
-  expect_refusal(
-    "--cues 40000 {slowest}",
-    "--write times the number of cues has to be at most 1000 years",
-  )
+  message = "--write times the number of cues has to be at most 1000 years"
+  expect_refusal("--cues 40000 {slowest}", message)
+  expect_refusal("--cues 1001 --write 365d --summary", message)
 }
 
 test "the longest show that's allowed fits the clock, with every delay at its limit"
