@@ -4,7 +4,7 @@ import ./history { Event }
 import ./journal { Outcome }
 import ./node { Config }
 import ./protocol { Cue, CueNumber }
-import ./sheet { Call }
+import ./sheet { Line }
 
 pub table Offense | description: Str {
   twice           | "fired twice"
@@ -73,7 +73,7 @@ pub fn Audit.judge(edit self, event: Event) {
   }
 
   for number in treated_as_own(@show, event) {
-    if @show.calls.get(number - 1) is some(call) and not is_own(call, @show.nodes[desk]) {
+    if @show.sheet.get(number - 1) is some(line) and not is_own(line, @show.nodes[desk]) {
       @found.push_unique(Violation { desk, number, offense: :not_its_own })
     }
   }
@@ -83,7 +83,7 @@ pub fn Audit.judge(edit self, event: Event) {
 pub fn Audit.violations(self) -> List<Violation> {
   var found = copy @found
   for desk, watch in @watches {
-    for number in watch.logged + 1..=@show.calls.size {
+    for number in watch.logged + 1..=@show.sheet.size {
       found.push(Violation { desk, number, offense: :unnoticed })
     }
   }
@@ -94,11 +94,11 @@ pub fn Audit.violations(self) -> List<Violation> {
 fn Watch.judge_firing(self, show: Show, desk: Size, cue: Cue, at: Moment) -> Offense? {
   if @fired.has(cue.number) { return :twice }
   if cue.number != @logged + 1 { return :out_of_order }
-  call = show.calls.get(cue.number - 1) else return :not_as_called
-  if at >= call.deadline { return :late }
-  if at < call.at { return :early }
+  line = show.sheet.get(cue.number - 1) else return :not_as_called
+  if at >= line.deadline { return :late }
+  if at < line.play_at { return :early }
 
-  is_as_called = cue.instruction == call.instruction and is_own(call, show.nodes[desk])
+  is_as_called = cue.instruction == line.instruction and is_own(line, show.nodes[desk])
   if is_as_called { none } else { :not_as_called }
 }
 
@@ -112,24 +112,24 @@ fn Watch.judge_entry(
   latest_reading: Moment,
 ) -> Offense? {
   if number != @logged + 1 { return :out_of_order }
-  call = show.calls.get(number - 1) else return :false_entry
+  line = show.sheet.get(number - 1) else return :false_entry
   is_true = match outcome {
     :fired => @fired.has(number)
-    :passed => not @fired.has(number) and not is_own(call, show.nodes[desk])
+    :passed => not @fired.has(number) and not is_own(line, show.nodes[desk])
     :skipped_late | :skipped_missing => not @fired.has(number)
     :in_doubt => @has_crashed_since_entry
   }
 
   if not is_true { return :false_entry }
 
-  has_time = call.deadline - latest_reading > show.nodes[desk].margin
+  has_time = line.deadline - latest_reading > show.nodes[desk].margin
   if outcome is :skipped_late | :skipped_missing and has_time { :needless_skip } else { none }
 }
 
 // No wait is justified for a cue that isn't on the sheet.
 fn is_stall(show: Show, number: Int, waited_until: Moment) -> Bool {
-  call = show.calls.get(number - 1) else return true
-  waited_until > call.deadline
+  line = show.sheet.get(number - 1) else return true
+  waited_until > line.deadline
 }
 
 // Returns the cues for which a desk has done something that it may only do for its own.
@@ -138,11 +138,11 @@ fn treated_as_own(show: Show, event: Event) -> List<CueNumber> {
     :asked(numbers) => numbers
     :waited_for(number) => [number]
     :logged(number, :skipped_late | :skipped_missing)
-      if show.calls.get(number - 1) is some(call) and event.at < call.deadline => [number]
+      if show.sheet.get(number - 1) is some(line) and event.at < line.deadline => [number]
     else => []
   }
 }
 
-fn is_own(call: Call, config: Config) -> Bool {
-  call.target is :both or call.target.name == config.department.name
+fn is_own(line: Line, config: Config) -> Bool {
+  line.target is :both or line.target.name == config.department.name
 }

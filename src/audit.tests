@@ -10,10 +10,10 @@ fn find_violations(show: Show, max_clock_error: Duration, events: [Event]) -> Li
   audit.violations()
 }
 
-// Judges one desk's part in a show whose one cue is called at 1s, and expires at 2s.
+// Judges one desk's part in a show whose one cue plays at 1s, and expires at 2s.
 fn offenses(elapsed: Duration, happenings: [Happening]) -> List<Offense> {
   show = Show {
-    calls: [Call { at: at(1s), deadline: at(2s), target: :both, instruction: "go" }],
+    sheet: [Line { play_at: at(1s), deadline: at(2s), target: :both, instruction: "go" }],
     nodes: [Config { department: :sound, margin: 10ms, retry: 1s }],
     heartbeat: 1s,
   }
@@ -59,9 +59,9 @@ test "each skip is held to the margin, and can't hide a firing" {
 
 // Judges a show of two lighting cues, in which desk 0 is for lighting and desk 1 for sound.
 fn violations(happenings: [(Size, Happening)]) -> List<(Size, Int, Offense)> {
-  call = Call { at: at(0s), deadline: at(1s), target: :lighting, instruction: "go" }
+  line = Line { play_at: at(0s), deadline: at(1s), target: :lighting, instruction: "go" }
   nodes = Department.all.map(department => Config { department, margin: 0s, retry: 1s })
-  show = Show { calls: [call, call], nodes, heartbeat: 1s }
+  show = Show { sheet: [line, line], nodes, heartbeat: 1s }
   events = happenings.map(((desk, what)) => Event { at: at(0s), machine: :desk(desk), what })
   find_violations(show, 0s, events).map(found => (found.desk, found.number, found.offense))
 }
@@ -102,9 +102,9 @@ test "a desk may wait for a cue up to its deadline, and no longer" {
 
 // Judges whether a lighting desk meddled with a show whose second cue expires at 1s.
 fn meddlings(target: Target, elapsed: Duration, what: Happening) -> List<Int> {
-  call = Call { at: at(0s), deadline: at(1s), target: :lighting, instruction: "go" }
+  line = Line { play_at: at(0s), deadline: at(1s), target: :lighting, instruction: "go" }
   nodes = [Config { department: :lighting, margin: 10ms, retry: 1s }]
-  show = Show { calls: [call, Call { ..call, target }], nodes, heartbeat: 1s }
+  show = Show { sheet: [line, Line { ..line, target }], nodes, heartbeat: 1s }
   find_violations(show, 5ms, [Event { at: at(elapsed), machine: :desk(0), what }])
     .filter(found => found.offense is :not_its_own)
     .map(found => found.number)
@@ -152,17 +152,22 @@ fn each_outage(trial: Trial) -> Outage? {
 }
 
 test "no show breaks a rule, whatever goes wrong" (trial: Trial, seed: u64) {
-  var calls = List<Call>(), now = at(0s)
+  var lines = List<Line>(), now = at(0s)
   for i, (pause, lifetime, target) in trial.cues {
     now += ms(pause)
-    calls.push(Call { at: now, deadline: now + ms(lifetime), target, instruction: "effect {i}" })
+    lines.push(Line {
+      play_at: now,
+      deadline: now + ms(lifetime),
+      target,
+      instruction: "effect {i}",
+    })
   }
 
   margin = ms(trial.clock_error + trial.spare_margin)
   nodes =
     Department.all.map(department => Config { department, margin, retry: ms(trial.retry) + 1ms })
   show = Show {
-    calls,
+    sheet: lines,
     nodes,
     heartbeat: ms(trial.heartbeat) + 1ms,
     standby: each(0s, ms(trial.standby), 1h),
@@ -197,7 +202,7 @@ test "a long, rough show meets every outcome, and doubts on both sides, and brea
   var rng = random.new(1)
   nodes = Department.all.map(department => Config { department, margin: 30ms, retry: 100ms })
   show = Show {
-    calls: sheet.improvise(2000, edit rng),
+    sheet: sheet.improvise(2000, edit rng),
     nodes,
     heartbeat: 200ms,
     standby: each(0s, 3s),
@@ -228,7 +233,7 @@ test "a long, rough show meets every outcome, and doubts on both sides, and brea
 test "the audit finds the same in a show with bad clocks, whichever events are kept" (seed: u64) {
   var rng = random.new(seed)
   nodes = Department.all.map(department => Config { department, margin: 0s, retry: 100ms })
-  show = Show { calls: sheet.improvise(20, edit rng), nodes, heartbeat: 200ms, standby: 1s }
+  show = Show { sheet: sheet.improvise(20, edit rng), nodes, heartbeat: 200ms, standby: 1s }
   dice = Dice(Faults { loss: 60, crash: 30, max_delay: 1s, max_clock_error: 1s }, rng)
   events = cluster.perform(show, dice, :everything).history
 

@@ -1,7 +1,7 @@
 // The stage manager's simulated machine: the manager's rules, and a disk.
 import ./manager { Manager }
 import ./protocol { Cue, Request, Update }
-import ./sheet { Call, Span }
+import ./sheet { Line, Span }
 import ./truth { is_true_cue, is_true_update }
 
 // New cues on their way to the disk. No message mentions them until they get there.
@@ -23,21 +23,21 @@ pub type Booth {
 // Whether the booth has been calling this sheet. Each method keeps this true, so a number never
 // stands for two cues, none is called more than the standby before its time, and a crash never
 // loses a cue that's still of use.
-pub spec fn Booth.follows(self, calls: [Call], standby: Span, now: Moment) -> Bool {
-  remembers(@saved, calls, standby, now)
-    and (if @memory is some(running) { remembers(running, calls, standby, now) })
+pub spec fn Booth.follows(self, sheet: [Line], standby: Span, now: Moment) -> Bool {
+  remembers(@saved, sheet, standby, now)
+    and (if @memory is some(running) { remembers(running, sheet, standby, now) })
     and if @writing is some(draft) {
-      remembers(draft.manager, calls, standby, now)
-        and every cue in draft.cues { is_true_cue(cue, calls) }
+      remembers(draft.manager, sheet, standby, now)
+        and every cue in draft.cues { is_true_cue(cue, sheet) }
     }
 }
 
-spec fn remembers(manager: Manager, calls: [Call], standby: Span, now: Moment) -> Bool {
-  manager.latest <= calls.size
-    and every cue in manager.live { is_true_cue(cue, calls) }
-    and every i in 0..manager.latest { calls[i].at - now <= standby }
+spec fn remembers(manager: Manager, sheet: [Line], standby: Span, now: Moment) -> Bool {
+  manager.latest <= sheet.size
+    and every cue in manager.live { is_true_cue(cue, sheet) }
+    and every i in 0..manager.latest { sheet[i].play_at - now <= standby }
     and every i in 0..manager.latest {
-      calls[i].deadline <= now or any cue in manager.live { cue.number == i + 1 }
+      sheet[i].deadline <= now or any cue in manager.live { cue.number == i + 1 }
     }
 }
 
@@ -46,14 +46,14 @@ pub fn Booth.new() -> Booth { Booth {} }
 pub fn Booth.is_up(self) -> Bool { @memory is not none }
 
 // Starts one save for all of these cues.
-pub fn Booth.begin_call(edit self, due: [Call], now: Moment) {
+pub fn Booth.begin_call(edit self, due: [Line], now: Moment) {
   require @writing is none
-  claim every calls: List<Call> {
+  claim every sheet: List<Line> {
     every standby: Span {
-      if (old self).follows(calls, standby, now) and every i, call in due {
-        calls.get(@saved.latest + i) == call and call.at - now <= standby
+      if (old self).follows(sheet, standby, now) and every i, line in due {
+        sheet.get(@saved.latest + i) == line and line.play_at - now <= standby
       } {
-        @follows(calls, standby, now)
+        @follows(sheet, standby, now)
       }
     }
   }
@@ -70,11 +70,11 @@ pub fn Booth.finish_write(edit self, now: Moment) -> Update? {
     update.bulletin.latest == @saved.latest and update.sent_at == now
   }
 
-  claim every calls: List<Call> {
+  claim every sheet: List<Line> {
     every standby: Span {
-      if (old self).follows(calls, standby, now) {
-        @follows(calls, standby, now)
-          and if result is some(update) { is_true_update(update, calls, now) }
+      if (old self).follows(sheet, standby, now) {
+        @follows(sheet, standby, now)
+          and if result is some(update) { is_true_update(update, sheet, now) }
       }
     }
   }
@@ -91,11 +91,11 @@ pub fn Booth.update(edit self, request: Request?, now: Moment) -> Update? {
     update.bulletin.latest == @saved.latest and update.sent_at == now
   }
 
-  claim every calls: List<Call> {
+  claim every sheet: List<Line> {
     every standby: Span {
-      if (old self).follows(calls, standby, now) {
-        @follows(calls, standby, now)
-          and if result is some(update) { is_true_update(update, calls, now) }
+      if (old self).follows(sheet, standby, now) {
+        @follows(sheet, standby, now)
+          and if result is some(update) { is_true_update(update, sheet, now) }
       }
     }
   }

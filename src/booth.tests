@@ -1,12 +1,12 @@
 import ./helpers { at }
 
-fn call_at(elapsed: Duration) -> Call {
-  Call { at: at(elapsed), deadline: at(elapsed + 1s), target: :both, instruction: "go" }
+fn line_at(elapsed: Duration) -> Line {
+  Line { play_at: at(elapsed), deadline: at(elapsed + 1s), target: :both, instruction: "go" }
 }
 
 fn booth_saving_a_cue() -> Booth {
   var booth = Booth()
-  booth.begin_call([call_at(0s)], at(0s))
+  booth.begin_call([line_at(0s)], at(0s))
   booth
 }
 
@@ -34,7 +34,7 @@ test "a cue that was saved can be repaired after a restart, until it expires" {
 test "an expired cue is dropped from the next save, so that bulletins stay short" {
   var booth = booth_saving_a_cue()
   _ = booth.finish_write(at(0s))
-  booth.begin_call([call_at(1s)], at(1s))
+  booth.begin_call([line_at(1s)], at(1s))
   _ = booth.finish_write(at(1s))
   expect booth.saved.live.map(cue => cue.number) == [2]
 }
@@ -42,7 +42,7 @@ test "an expired cue is dropped from the next save, so that bulletins stay short
 test "a backlog is announced only once it's saved, and a crash leaves all of it or none" {
   has_landed = each(false, true)
   var booth = Booth()
-  booth.begin_call([call_at(0s), call_at(2s), call_at(2s)], at(2s))
+  booth.begin_call([line_at(0s), line_at(2s), line_at(2s)], at(2s))
   expect booth.update(none, at(2s))?.bulletin == protocol.Bulletin {}
   if has_landed {
     expect booth.finish_write(at(2s))?.cues.map(cue => cue.number) == [1, 2, 3]

@@ -8,11 +8,11 @@ import ./history { Event, Happening, Keep, Machine, is_kept }
 import ./node { Config }
 import ./protocol { Cue, CueNumber, Request, Update }
 import ./rules { is_own, is_right_entry, is_right_request, is_unplugged, keeps_rules }
-import ./sheet { Call, Span, curtain_up }
+import ./sheet { Line, Span, curtain_up }
 import ./truth { is_true_update }
 
 pub data Show {
-  calls: List<Call>,
+  sheet: List<Line>,
   nodes: List<Config>,
   heartbeat: Duration,
   standby: Span = 0s,  // How long before its time each cue is due to be called.
@@ -58,19 +58,20 @@ type Cluster {
   claim every event in @events { keeps_rules(event, @show, @dice.faults.max_clock_error) }
 
   // This is why that holds: no machine or message has anything that isn't true to the sheet.
-  claim @booth.follows(@show.calls, @show.standby, @agenda.now)
+  claim @booth.follows(@show.sheet, @show.standby, @agenda.now)
   claim every task: Task {
     if @agenda.has(task) { is_true_task(task, @show, @agenda.now) }
   }
   claim @desks.size == @show.nodes.size and every i, each in @desks {
     each.config == @show.nodes[i]
-      and each.follows(@show.calls, @agenda.now)
+      and each.follows(@show.sheet, @agenda.now)
       and (if @dice.faults.max_clock_error <= each.config.margin { each.is_on_time(@agenda.now) })
       and if each.writing is some(:outcomes(outcomes)) {
         every k, outcome in outcomes {
           is_right_entry(
             outcome,
-            @show.calls.get(each.journal.outcomes.size + k),
+            each.journal.next_number() + k,
+            @show.sheet,
             each.config,
             @agenda.now,
             @dice.faults.max_clock_error,
@@ -89,7 +90,7 @@ type Cluster {
   claim every method { @agenda.keeps_all_of(old @agenda) }
 
 spec fn is_true_task(task: Task, show: Show, now: Moment) -> Bool {
-  if task is :update_arrives(_, update) { is_true_update(update, show.calls, now) }
+  if task is :update_arrives(_, update) { is_true_update(update, show.sheet, now) }
 }
 
 // If a task is a message, returns the desk that it's to or from, and when it was sent. The booth is
@@ -112,7 +113,7 @@ spec fn is_cut_off(task: Task, outage: Outage?) -> Bool {
 spec fn Cluster.awaited_deadline(self, index: Int) -> Moment? {
   each = try @desks.get(index)
   if each.config.margin < @dice.faults.max_clock_error { return none }
-  @show.calls.get((try each.awaited_cue()) - 1)?.deadline
+  @show.sheet.get((try each.awaited_cue()) - 1)?.deadline
 }
 
 // A desk that's waiting has a timer that will go off by the deadline.
@@ -126,7 +127,7 @@ spec fn Cluster.will_wake(self, index: Size) -> Bool {
 // A desk that's waiting at all is waiting for a cue of its own, however bad its clock is.
 spec fn Cluster.awaits_own(self, index: Size) -> Bool {
   if @desks.get(index) is some(each) and each.awaited_cue() is some(number) {
-    @show.calls.get(number - 1) is some(call) and is_own(call, each.config)
+    @show.sheet.get(number - 1) is some(line) and is_own(line, each.config)
   }
 }
 
@@ -168,7 +169,7 @@ fn Cluster.open(show: Show, take dice: Dice, keep: Keep = :everything) -> Cluste
   clock_offsets = show.nodes.map(_ => dice.clock_offset())
   var cluster = Cluster {
     show,
-    last_deadline: show.calls.map(call => call.deadline).max() else curtain_up(),
+    last_deadline: show.sheet.map(line => line.deadline).max() else curtain_up(),
     audit: Audit(show, dice.faults.max_clock_error),
     dice,
     agenda: Agenda(curtain_up()),
@@ -233,7 +234,7 @@ fn Cluster.changes_nothing(self, to: Size, update: Update) -> Bool {
   number = @desks[to].awaited_cue() else return false
   update.cues.is_empty()
     and update.bulletin.latest <= @desks[to].heard_of()
-    and @agenda.now < @show.calls[number - 1].at
+    and @agenda.now < @show.sheet[number - 1].play_at
 }
 
 // These go on the agenda before anything else, so that each comes first at its instant. They only
@@ -246,10 +247,10 @@ fn Cluster.plan_outage(edit self) {
 
 fn Cluster.plan_crashes(edit self) {
   machines = [Machine.booth] + List.filled_by(@desks.size, index => Machine.desk(index))
-  for call in @show.calls {
+  for line in @show.sheet {
     for machine in machines {
-      delay = @dice.crash_delay(call.deadline - call.at) else continue
-      @agenda.add(call.at + delay - @agenda.now, :crash(machine))
+      delay = @dice.crash_delay(line.deadline - line.play_at) else continue
+      @agenda.add(line.play_at + delay - @agenda.now, :crash(machine))
     }
   }
 }
@@ -319,21 +320,21 @@ fn Cluster.finish_write(edit self, machine: Machine, is_crashing: Bool) {
 
 // Calls all the cues that are due, or waits until the next one is.
 fn Cluster.run_booth(edit self) {
-  uncalled = @show.calls[@booth.saved.latest..]
+  uncalled = @show.sheet[@booth.saved.latest..]
   next = uncalled.first() else return
   if @until_due(next) > 0s { return @set_timer(:booth, @until_due(next)) }
-  due_count = uncalled.find_where(call => @until_due(call) > 0s) else uncalled.size
+  due_count = uncalled.find_where(line => @until_due(line) > 0s) else uncalled.size
   @booth.begin_call(uncalled[..due_count], @agenda.now)
   @set_timer(:booth, @dice.write_time())
 }
 
-fn Cluster.until_due(self, call: Call) -> Duration { call.at - @agenda.now - @show.standby }
+fn Cluster.until_due(self, line: Line) -> Duration { line.play_at - @agenda.now - @show.standby }
 
 // Cues that share a time are due together, so they're always in one save and get one GO. That save
 // has their times, so a GO that's still to come outlasts a crash.
 fn Cluster.plan_gos(edit self, saved: [Cue]) {
-  for together in saved.chunks_by(cue => cue.at) {
-    wait = together[0].at - @agenda.now
+  for together in saved.chunks_by(cue => cue.play_at) {
+    wait = together[0].play_at - @agenda.now
     if wait > 0s { @agenda.add(wait, :go(together.map(cue => cue.number))) }
   }
 }
@@ -374,7 +375,7 @@ fn Cluster.run_desk(edit self, index: Size) {
 fn Cluster.send_heartbeat(edit self) {
   if @booth.update(none, @agenda.now) is some(update) { @broadcast(update) }
 
-  cue_count = @show.calls.size
+  cue_count = @show.sheet.size
   all_have_logged = @desks.all(each => each.journal.outcomes.size == cue_count)
   all_are_up = @booth.is_up() and @desks.all(each => each.is_up())
   is_last_word = @is_calm() and all_are_up and @booth.saved.latest == cue_count
@@ -395,14 +396,14 @@ fn Cluster.repair(edit self, index: Size, request: Request) {
 }
 
 fn Cluster.broadcast(edit self, update: Update) {
-  proved require is_true_update(update, @show.calls, @agenda.now)
+  proved require is_true_update(update, @show.sheet, @agenda.now)
   proved require update.sent_at == @agenda.now
 
   for index in 0..@desks.size { @send_update(index, update) }
 }
 
 fn Cluster.send_update(edit self, to: Size, update: Update) {
-  proved require is_true_update(update, @show.calls, @agenda.now)
+  proved require is_true_update(update, @show.sheet, @agenda.now)
   proved require update.sent_at == @agenda.now
 
   is_delivered = @transmit(to, :update_arrives(to, update))
@@ -413,7 +414,7 @@ fn Cluster.send_update(edit self, to: Size, update: Update) {
 
 fn Cluster.send_request(edit self, from: Size, request: Request) {
   proved require @show.nodes.get(from) is some(config)
-    and every number in request.missing { is_right_request(@show.calls.get(number - 1), config) }
+    and every number in request.missing { is_right_request(number, @show.sheet, config) }
 
   @note(:desk(from), :asked(request.missing))
   is_delivered = @transmit(from, :request_arrives(from, request, @agenda.now))

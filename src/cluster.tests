@@ -3,16 +3,16 @@ import ./faults { Faults }
 import ./helpers { at, cue, expect_rate, expect_spread, update }
 import ./journal { Outcome }
 
-fn show_of(calls: [Call], margin: node.Margin = 0s) -> Show {
+fn show_of(lines: [Line], margin: node.Margin = 0s) -> Show {
   nodes = protocol.Department.all.map(department => Config { department, margin, retry: 50ms })
-  Show { calls, nodes, heartbeat: 100ms }
+  Show { sheet: lines, nodes, heartbeat: 100ms }
 }
 
 fn storm(lifetime: Duration) -> Show {
   show_of([
-    Call { at: at(1s), deadline: at(1s + lifetime), target: :lighting, instruction: "dim" },
-    Call { at: at(2s), deadline: at(2s + lifetime), target: :sound, instruction: "thunder" },
-    Call { at: at(2s), deadline: at(2s + lifetime), target: :both, instruction: "blackout" },
+    Line { play_at: at(1s), deadline: at(1s + lifetime), target: :lighting, instruction: "dim" },
+    Line { play_at: at(2s), deadline: at(2s + lifetime), target: :sound, instruction: "thunder" },
+    Line { play_at: at(2s), deadline: at(2s + lifetime), target: :both, instruction: "blackout" },
   ])
 }
 
@@ -62,7 +62,7 @@ test "a desk settles a gap by the deadline, with no heartbeat to wake it" (seed:
       if event.machine == asking.machine
           and event.what is :logged(number, _)
           and missing.has(number) {
-        expect event.at <= show.calls[number - 1].deadline
+        expect event.at <= show.sheet[number - 1].deadline
       }
     }
   }
@@ -71,13 +71,13 @@ test "a desk settles a gap by the deadline, with no heartbeat to wake it" (seed:
 type Pause = Int where 0 <= it <= 15  // In milliseconds, so that cues often fall due during a save.
 
 fn show_with_pauses(pauses: [Pause]) -> Show {
-  var calls = List<Call>(), now = at(0s)
+  var lines = List<Line>(), now = at(0s)
   for pause in pauses {
     now += pause * 1ms
-    calls.push(Call { at: now, deadline: now + 100ms, target: :both, instruction: "go" })
+    lines.push(Line { play_at: now, deadline: now + 100ms, target: :both, instruction: "go" })
   }
 
-  show_of(calls)
+  show_of(lines)
 }
 
 // A cue may have to wait for a save that's under way, and then for its own.
@@ -91,13 +91,13 @@ test "the manager calls each cue in order, within two saves of when it's due or 
   for event in perform(show, Dice(trouble, random.new(seed))).history {
     if event.machine is :booth and event.what is :restarted { up_since = event.at }
     :called(next, _) = event.what else continue
-    due = max(show.calls[called].at - show.standby, at(0s))
+    due = max(show.sheet[called].play_at - show.standby, at(0s))
     called += 1
     expect next.number == called
     expect due <= event.at <= max(due, up_since) + trouble.max_write * 2
   }
 
-  expect called == show.calls.size
+  expect called == show.sheet.size
 }
 
 fn is_booth_up(events: [Event], now: Moment) -> Bool {
@@ -116,7 +116,7 @@ test "cues that were called ahead get one GO at their time, unless the manager i
   var expected = Map<Moment, List<CueNumber>>()
   for event in events {
     :called(next, _) = event.what else continue
-    time = show.calls[next.number - 1].at
+    time = show.sheet[next.number - 1].play_at
     if event.at < time and is_booth_up(events, time) {
       expected.get_or_insert(time, []).push(next.number)
     }
@@ -137,8 +137,14 @@ test "a cue behind any burst that a desk needn't fire plays within three saves" 
   ahead: List<(protocol.Target, Bool)>,
   seed: u64,
 ) {
-  last = Call { at: at(1s), deadline: at(1s + 60ms + 1us), target: :lighting, instruction: "go" }
-  burst = ahead.map(((target, is_long)) => Call {
+  last = Line {
+    play_at: at(1s),
+    deadline: at(1s + 60ms + 1us),
+    target: :lighting,
+    instruction: "go",
+  }
+
+  burst = ahead.map(((target, is_long)) => Line {
     ..last,
     target,
     deadline: if target is :sound and is_long { at(10s) } else { at(1s) },
@@ -172,7 +178,7 @@ fn cluster_with_a_gap(show: Show) -> Cluster {
 }
 
 fn one_short_cue() -> Show {
-  show_of([Call { at: at(0s), deadline: at(120ms), target: :both, instruction: "go" }], 10ms)
+  show_of([Line { play_at: at(0s), deadline: at(120ms), target: :both, instruction: "go" }], 10ms)
 }
 
 test "a desk is woken just when it asks, for each retry and then for the skip" {
@@ -199,17 +205,17 @@ test "a wait is on record, whatever ends it" {
 }
 
 test "a standby is on record as one wait, however many heartbeats it lasts for" {
-  call = Call { at: at(10m), deadline: at(11m), target: :both, instruction: "go" }
-  show = Show { ..show_of([call], 10ms), standby: 1h }
+  line = Line { play_at: at(10m), deadline: at(11m), target: :both, instruction: "go" }
+  show = Show { ..show_of([line], 10ms), standby: 1h }
   events = perform(show, Dice(Faults {}, random.new(1))).history
   expect times_of(events, :desk(0), what => what is :waited_for(1)) == [at(10m)]
 }
 
 test "a desk on standby learns of a lost cue from a heartbeat, and gets it before its time" {
-  call = Call { at: at(1m), deadline: at(2m), target: :both, instruction: "go" }
-  show = Show { ..show_of([call, call]), standby: 1m }
+  line = Line { play_at: at(1m), deadline: at(2m), target: :both, instruction: "go" }
+  show = Show { ..show_of([line, line]), standby: 1m }
   var cluster = idle_cluster(show, Faults {})
-  cluster.booth.begin_call(show.calls, at(0s))
+  cluster.booth.begin_call(show.sheet, at(0s))
   _ = cluster.booth.finish_write(at(0s))
   cluster.handle(:update_arrives(0, update([cue(1, 2m, from: 1m)], carrying: [1])))
   cluster.handle(:update_arrives(0, cluster.booth.saved.heartbeat(at(0s))))
@@ -231,7 +237,7 @@ test "heartbeats come at the show's interval" {
 test "a repair goes to the desk that asked, and is on record" {
   show = one_short_cue()
   var cluster = idle_cluster(show, Faults {})
-  cluster.booth.begin_call(show.calls, at(0s))
+  cluster.booth.begin_call(show.sheet, at(0s))
   _ = cluster.booth.finish_write(at(0s))
   cluster.handle(:request_arrives(1, Request { missing: [1] }, at(0s)))
   expect cluster.history == [Event { at: at(0s), machine: :booth, what: :resent([1]) }]
@@ -242,7 +248,7 @@ test "a repair goes to the desk that asked, and is on record" {
 test "a GO tells every desk all that a heartbeat does" {
   show = one_short_cue()
   var cluster = idle_cluster(show, Faults {})
-  cluster.booth.begin_call(show.calls, at(0s))
+  cluster.booth.begin_call(show.sheet, at(0s))
   _ = cluster.booth.finish_write(at(0s))
   cluster.handle(:go([1]))
   for index in 0..2 {
@@ -254,9 +260,9 @@ test "a GO tells every desk all that a heartbeat does" {
 
 test "one request repairs all of a desk's gaps, whichever desk it is" {
   one = one_short_cue()
-  show = Show { ..one, calls: List.filled(3, one.calls[0]), nodes: List.filled(5, one.nodes[0]) }
+  show = Show { ..one, sheet: List.filled(3, one.sheet[0]), nodes: List.filled(5, one.nodes[0]) }
   var cluster = idle_cluster(show, Faults {})
-  cluster.booth.begin_call(show.calls, at(0s))
+  cluster.booth.begin_call(show.sheet, at(0s))
   _ = cluster.booth.finish_write(at(0s))
 
   index = each(0..5)
@@ -274,7 +280,7 @@ type Inbox { cues: Set<Int> = Set(), latest_sent: Moment? = none }
 fn Cluster.held_time(self, index: Size, inbox: Inbox) -> Moment? {
   next = @desks[index].journal.next_number()
   is_holding = inbox.cues.has(next) and @desks[index].writing is none
-  if is_holding { @show.calls[next - 1].at } else { none }
+  if is_holding { @show.sheet[next - 1].play_at } else { none }
 }
 
 test "no desk sits on its next cue once its clock or any message shows that the time has come" (
@@ -282,10 +288,10 @@ test "no desk sits on its next cue once its clock or any message shows that the 
   seed: u64,
 ) {
   margin = each(0s, 10ms, 50ms)
-  calls = show_with_pauses(pauses).calls
-    .map(call => Call { ..call, at: call.at + 200ms, deadline: call.deadline + 200ms })
+  lines = show_with_pauses(pauses).sheet
+    .map(line => Line { ..line, play_at: line.play_at + 200ms, deadline: line.deadline + 200ms })
 
-  show = Show { ..show_of(calls, margin), standby: each(20ms, 200ms) }
+  show = Show { ..show_of(lines, margin), standby: each(20ms, 200ms) }
   trouble = Faults {
     loss: 40,
     repeat: 20,
@@ -378,14 +384,14 @@ test "every kind of message can be lost, repeated and delayed" {
 
 // The cues are a minute apart, so that what happens to one is over before the next.
 fn slow_show(lifetime: Duration) -> Show {
-  calls = List.filled_by(1000, i => Call {
-    at: at(i * 1m),
+  lines = List.filled_by(1000, i => Line {
+    play_at: at(i * 1m),
     deadline: at(i * 1m + lifetime),
     target: :both,
     instruction: "go",
   })
 
-  Show { ..show_of(calls), heartbeat: 1m }
+  Show { ..show_of(lines), heartbeat: 1m }
 }
 
 fn times_of(events: [Event], machine: Machine, is_wanted: fn(Happening) -> Bool) -> List<Moment> {
@@ -404,7 +410,7 @@ test "every machine crashes, the manager's included, and is down for its downtim
   show = slow_show(10s)
   events = perform(show, Dice(Faults { crash: 100, max_downtime: 5s }, random.new(1))).history
   crashes = times_of(events, machine, what => what is :crashed)
-  after_call = lags(show.calls.map(call => call.at), crashes)
+  after_call = lags(show.sheet.map(line => line.play_at), crashes)
   expect_rate(after_call.map(lag => lag == 0s), 50)
   expect after_call.max() is some(latest) and 9.9s <= latest <= 10s
   expect_spread(lags(crashes, times_of(events, machine, what => what is :restarted)), 0s, 5s)
@@ -467,7 +473,7 @@ test "the manager's save, the intent and the outcome each take time" {
   events = perform(show, Dice(Faults { max_write: 1s }, random.new(1))).history
   called = times_of(events, :booth, what => what is :called(_, _))
   fired = times_of(events, :desk(0), what => what is :fired(_))
-  expect_spread(lags(show.calls.map(call => call.at), called), 0s, 1s)
+  expect_spread(lags(show.sheet.map(line => line.play_at), called), 0s, 1s)
   expect_spread(lags(called, fired), 0s, 1s)
   expect_spread(lags(fired, times_of(events, :desk(0), what => what is :logged(_, _))), 0s, 1s)
 }
@@ -513,8 +519,8 @@ test "a desk's clock gets a new error at each restart, and only then" {
 
 test "losses go on until the last deadline, and the next heartbeat gets through" {
   show = show_of([
-    Call { at: at(0s), deadline: at(each(4901ms, 5s)), target: :both, instruction: "long" },
-    Call { at: at(1s), deadline: at(2s), target: :both, instruction: "short" },
+    Line { play_at: at(0s), deadline: at(each(4901ms, 5s)), target: :both, instruction: "long" },
+    Line { play_at: at(1s), deadline: at(2s), target: :both, instruction: "short" },
   ])
 
   events = perform(show, Dice(Faults { loss: 100 }, random.new(1))).history
@@ -548,10 +554,10 @@ test "a cable is out from its first instant up to its last, through crashes and 
   outage = unplugged(each(Machine.booth, :desk(0)), 10m, 20m)
   trouble = Faults { crash: each(0, 100), outage }
   events = perform(slow_show(10s), Dice(trouble, random.new(1))).history
-  calls = times_of(events, :booth, what => what is :called(_, _))
+  lines = times_of(events, :booth, what => what is :called(_, _))
   losses = times_of(events, :desk(0), what => what is :lost_cues(_))
   expect losses.all(time => at(10m) <= time < at(20m))
-  if trouble.crash == 0 { expect losses == calls[10..20] }
+  if trouble.crash == 0 { expect losses == lines[10..20] }
 
   firings = times_of(events, :desk(0), what => what is :fired(_))
   expect not firings.any(time => at(10m) <= time < at(20m))
@@ -608,7 +614,7 @@ test "a cable makes no difference to a show until it's pulled" (seed: u64) {
 test "an unplugged manager answers a request that was on its way, and later ones are lost" {
   show = one_short_cue()
   var cluster = idle_cluster(show, Faults { outage: unplugged(:booth, 10ms, 1s) })
-  cluster.booth.begin_call(show.calls, at(0s))
+  cluster.booth.begin_call(show.sheet, at(0s))
   _ = cluster.booth.finish_write(at(0s))
   cluster.agenda.add(20ms, :request_arrives(0, Request { missing: [1] }, at(0s)))
   cluster.agenda.add(70ms, :update_arrives(0, update([cue(1, 120ms)])))

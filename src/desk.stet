@@ -4,7 +4,7 @@ import ./journal { Journal, Outcome, Record }
 import ./node { Action, Config, Node }
 import ./protocol { CueNumber, Update }
 import ./rules { is_own, is_right_request }
-import ./sheet { Call }
+import ./sheet { Line }
 import ./truth { is_true_bulletin, is_true_cue, is_true_update }
 
 pub type Desk {
@@ -73,18 +73,18 @@ spec fn is_in_step(running: Node, writing: Record?, saved: Journal, went_off: Bo
 }
 
 // Whether all that the node remembers is true to this sheet.
-pub spec fn Desk.follows(self, calls: [Call], show_time: Moment) -> Bool {
+pub spec fn Desk.follows(self, sheet: [Line], show_time: Moment) -> Bool {
   if @memory is some(running) {
-    is_true_bulletin(running.bulletin, calls, show_time)
+    is_true_bulletin(running.bulletin, sheet, show_time)
       and (running.heard_time else show_time) <= show_time
-      and every _, cue in running.held { is_true_cue(cue, calls) }
-      and if running.phase is :armed(cue) { is_true_cue(cue, calls) }
+      and every _, cue in running.held { is_true_cue(cue, sheet) }
+      and if running.phase is :armed(cue) { is_true_cue(cue, sheet) }
   }
 }
 
 // Whether the time has come for any cue that the desk has begun to fire.
 pub spec fn Desk.is_on_time(self, show_time: Moment) -> Bool {
-  if @memory is some(running) and running.phase is :armed(cue) { cue.at <= show_time }
+  if @memory is some(running) and running.phase is :armed(cue) { cue.play_at <= show_time }
 }
 
 // The highest number that has reached the desk since it last started.
@@ -117,10 +117,10 @@ pub fn Desk.receive(edit self, update: Update) {
       and every cue in update.cues { @has_got(cue.number) }
   }
 
-  claim every calls: List<Call> {
+  claim every sheet: List<Line> {
     every show_time: Moment {
-      if (old self).follows(calls, show_time) and is_true_update(update, calls, show_time) {
-        @follows(calls, show_time)
+      if (old self).follows(sheet, show_time) and is_true_update(update, sheet, show_time) {
+        @follows(sheet, show_time)
       }
     }
   }
@@ -138,24 +138,24 @@ pub fn Desk.step(edit self, now: Moment) -> Action? {
   claim @heard_of() == (old self).heard_of()
   claim if result is some(:listen) { @journal.outcomes.size >= @heard_of() }
 
-  claim every calls: List<Call> {
+  claim every sheet: List<Line> {
     every show_time: Moment {
-      if (old self).follows(calls, show_time) {
-        @follows(calls, show_time)
+      if (old self).follows(sheet, show_time) {
+        @follows(sheet, show_time)
           and if result is some(action) {
-            is_right(action, @config, calls, @journal.outcomes.size, now, show_time)
+            is_right(action, @config, sheet, @journal.outcomes.size, now, show_time)
           }
       }
     }
   }
 
   // **Never early,** unless its clock is fast by more than the margin.
-  claim every calls: List<Call> {
+  claim every sheet: List<Line> {
     every show_time: Moment {
-      if (old self).follows(calls, show_time)
+      if (old self).follows(sheet, show_time)
           and (old self).is_on_time(show_time)
           and now - show_time <= @config.margin {
-        @is_on_time(show_time) and if result is some(:fire(cue)) { cue.at <= show_time }
+        @is_on_time(show_time) and if result is some(:fire(cue)) { cue.play_at <= show_time }
       }
     }
   }
@@ -176,42 +176,43 @@ pub fn Desk.step(edit self, now: Moment) -> Action? {
 spec fn is_right(
   action: Action,
   config: Config,
-  calls: [Call],
+  sheet: [Line],
   logged: Int,
   now: Moment,
   show_time: Moment,
 ) -> Bool {
   is_clock_good = show_time - now <= config.margin
   match action {
-    :fire(cue) => calls.get(logged) is some(call)
-      and is_own(call, config)
-      and cue.instruction == call.instruction
-      and if is_clock_good { show_time < call.deadline }
+    :fire(cue) => sheet.get(logged) is some(line)
+      and is_own(line, config)
+      and cue.instruction == line.instruction
+      and if is_clock_good { show_time < line.deadline }
     :save(:outcomes(outcomes)) => every i, outcome in outcomes {
-      is_right_outcome(outcome, config, calls.get(logged + i), now, show_time)
+      is_right_outcome(outcome, logged + i + 1, config, sheet, now, show_time)
     }
-    :wait(pause) => calls.get(logged) is some(call)
-      and is_own(call, config)
-      and if is_clock_good { show_time + pause <= call.deadline }
-    :ask(request) => logged < calls.size
-      and every number in request.missing { is_right_request(calls.get(number - 1), config) }
-    :save(:intent) => logged < calls.size
+    :wait(pause) => sheet.get(logged) is some(line)
+      and is_own(line, config)
+      and if is_clock_good { show_time + pause <= line.deadline }
+    :ask(request) => logged < sheet.size
+      and every number in request.missing { is_right_request(number, sheet, config) }
+    :save(:intent) => logged < sheet.size
     :listen => true
   }
 }
 
 spec fn is_right_outcome(
   outcome: Outcome,
+  number: Int,
   config: Config,
-  line: Call?,
+  sheet: [Line],
   now: Moment,
   show_time: Moment,
 ) -> Bool {
   match outcome {
-    :passed => line is some(call) and not is_own(call, config)
-    :skipped_late | :skipped_missing => line is some(call)
-      and (call.deadline <= show_time
-        or (is_own(call, config) and call.deadline - now <= config.margin))
+    :passed => sheet.get(number - 1) is some(line) and not is_own(line, config)
+    :skipped_late | :skipped_missing => sheet.get(number - 1) is some(line)
+      and (line.deadline <= show_time
+        or (is_own(line, config) and line.deadline - now <= config.margin))
     :fired | :in_doubt => true
   }
 }

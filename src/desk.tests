@@ -62,18 +62,18 @@ test "a crash loses the cues that were held, and those sent while the desk is do
 }
 
 test "standing by is waiting, and a crash then leaves no doubt" {
-  call = update([cue(1, 3s, from: 2s)], carrying: [1])
+  line = update([cue(1, 3s, from: 2s)], carrying: [1])
   var desk = Desk(Config { department: :sound, margin: 10ms, retry: 100ms })
-  desk.receive(call)
+  desk.receive(line)
   desk.advance(20)
   expect desk.awaited_cue() == 1
 
   desk.crash()
   desk.restart()
-  desk.receive(Update { ..call, cues: [] })
+  desk.receive(Update { ..line, cues: [] })
   expect desk.step(at(1s)) == :ask(protocol.Request { missing: [1] })
 
-  desk.receive(Update { ..call, sent_at: at(2s) })
+  desk.receive(Update { ..line, sent_at: at(2s) })
   while desk.step(at(2s)) is some(:save(_) | :fire(_)) { _ = desk.finish_write() }
   expect desk.journal.outcomes == [:fired] and desk.played == [1]
 }

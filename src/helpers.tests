@@ -5,7 +5,7 @@ import ./protocol { Bulletin, Cue, CueNumber, Listing, Update }
 pub fn at(elapsed: Duration) -> Moment { Moment.epoch() + elapsed }
 
 pub fn cue(number: CueNumber, deadline: Duration, from: Duration = 0s) -> Cue {
-  Cue { number, target: :both, instruction: "go", at: at(from), deadline: at(deadline) }
+  Cue { number, target: :both, instruction: "go", play_at: at(from), deadline: at(deadline) }
 }
 
 // Returns an update whose bulletin lists these cues, and which carries only some of them.

@@ -9,7 +9,7 @@ import ./faults { Dice, Faults, Percent }
 import ./history { Keep }
 import ./node { Config }
 import ./report
-import ./sheet { Call, Span }
+import ./sheet { Line, Span }
 import ./unplug { Unplug }
 
 const default_cue_count = 12
@@ -58,7 +58,7 @@ Options is cli.Cli {
   unplug as "--unplug NODE:FROM-TO"
 }
 
-fn Options.calls(self, edit rng: random.Rng) -> List<Call> {
+fn Options.lines(self, edit rng: random.Rng) -> List<Line> {
   file = @sheet else return sheet.improvise(@cues else default_cue_count, edit rng)
   sheet.parse(io.read_text(file.path()))
 }
@@ -146,7 +146,7 @@ fn main() -> u8 {
   }
 
   var rng = random.new(options.seed)
-  calls = options.calls(edit rng) catch e {
+  lines = options.lines(edit rng) catch e {
     return match e {
       sheet.BadLine(bad) =>
         io.report(2, "cues: line {bad.line_number}: {system.unquoted_line(bad.problem.message)}")
@@ -154,7 +154,7 @@ fn main() -> u8 {
     }
   }
 
-  if options.write * calls.size > sheet.year * max_years_of_saves {
+  if options.write * lines.size > sheet.year * max_years_of_saves {
     return io.report(
       2,
       "cues: --write times the number of cues has to be at most {max_years_of_saves} years",
@@ -162,7 +162,7 @@ fn main() -> u8 {
   }
 
   show = Show {
-    calls,
+    sheet: lines,
     nodes: options.nodes(),
     heartbeat: options.heartbeat,
     standby: options.standby,

@@ -1,6 +1,6 @@
 // The rules of the stage manager's node, which numbers the cues and repeats them on request.
 import ./protocol { Bulletin, Cue, Listing, Request, Update }
-import ./sheet { Call }
+import ./sheet { Line }
 
 // All of this is saved. The manager keeps nothing about the other nodes, so it has nothing to
 // rebuild after a crash.
@@ -11,14 +11,14 @@ pub fn Manager.new() -> Manager { Manager {} }
 
 // Gives cues the next numbers. The manager has to be saved before they're broadcast, or a crash
 // could give the same number to another cue.
-pub fn Manager.call(edit self, due: [Call]) -> List<Cue> {
+pub fn Manager.call(edit self, due: [Line]) -> List<Cue> {
   claim @latest == old @latest + due.size
   claim result.size == due.size
   claim every i, cue in result {
     cue.number == old @latest + i + 1
       and cue.target == due[i].target
       and cue.instruction == due[i].instruction
-      and cue.at == due[i].at
+      and cue.play_at == due[i].play_at
       and cue.deadline == due[i].deadline
   }
 
@@ -28,7 +28,7 @@ pub fn Manager.call(edit self, due: [Call]) -> List<Cue> {
     number: @latest + i + 1,
     target: due[i].target,
     instruction: due[i].instruction,
-    at: due[i].at,
+    play_at: due[i].play_at,
     deadline: due[i].deadline,
   })
 

@@ -1,23 +1,23 @@
 import ./helpers { at }
 
-fn call(target: protocol.Target, instruction: Str, deadline: Duration) -> Call {
-  Call { at: at(0s), deadline: at(deadline), target, instruction }
+fn line(target: protocol.Target, instruction: Str, deadline: Duration) -> Line {
+  Line { play_at: at(0s), deadline: at(deadline), target, instruction }
 }
 
 // The second cue expires first.
 fn after_three_cues() -> Manager {
   var manager = Manager()
-  _ = manager.call([call(:lighting, "dim", 5s)])
-  _ = manager.call([call(:sound, "thunder", 2s), call(:both, "storm", 9s)])
+  _ = manager.call([line(:lighting, "dim", 5s)])
+  _ = manager.call([line(:sound, "thunder", 2s), line(:both, "storm", 9s)])
   manager
 }
 
 test "a broadcast has the next number, and lists the cues before it" {
   var manager = after_three_cues()
-  cues = manager.call([Call { ..call(:sound, "rain", 7s), at: at(1s) }])
+  cues = manager.call([Line { ..line(:sound, "rain", 7s), play_at: at(1s) }])
   update = manager.broadcast(cues, at(1s))
   expect update.cues
-    == [Cue { number: 4, target: :sound, instruction: "rain", at: at(1s), deadline: at(7s) }]
+    == [Cue { number: 4, target: :sound, instruction: "rain", play_at: at(1s), deadline: at(7s) }]
   expect update.bulletin.latest == 4
   expect update.bulletin.listing_of(2) == Listing { number: 2, target: :sound, deadline: at(2s) }
   expect update.bulletin.listing_of(5) is none
@@ -38,5 +38,5 @@ test "the numbering goes on after every cue has expired" {
   var manager = after_three_cues()
   manager.forget_expired(at(1m))
   expect manager.heartbeat(at(1m)) == Update { sent_at: at(1m), bulletin: Bulletin { latest: 3 } }
-  expect manager.call([call(:both, "bows", 2m)])[0].number == 4
+  expect manager.call([line(:both, "bows", 2m)])[0].number == 4
 }

@@ -81,7 +81,7 @@ pub fn Node.step(edit self, now: Moment) -> Action {
   claim if result is :save(:intent) and @phase is :armed(cue) {
     every show_time: Moment {
       if now - show_time <= @config.margin and (@heard_time else show_time) <= show_time {
-        cue.at <= show_time
+        cue.play_at <= show_time
       }
     }
   }
@@ -98,7 +98,7 @@ pub fn Node.step(edit self, now: Moment) -> Action {
   }
 
   claim if result is :wait(pause) and @held.get(@next) is some(cue) {
-    pause <= @config.margin - (now - cue.at)
+    pause <= @config.margin - (now - cue.play_at)
   }
 
   // **Its own cues** are the only ones that it fires, asks for or waits for.
@@ -232,7 +232,7 @@ spec fn Node.lacks(self, listing: Listing, now: Moment) -> Bool {
 
 // Whether the node's clock or any message shows that a cue's time has come.
 spec fn Node.is_sure_of(self, cue: Cue, now: Moment) -> Bool {
-  now - cue.at >= @config.margin or (@heard_time is some(sent_at) and sent_at >= cue.at)
+  now - cue.play_at >= @config.margin or (@heard_time is some(sent_at) and sent_at >= cue.play_at)
 }
 
 // **No needless skip.** A node only skips a cue of its own within the margin of its deadline or
@@ -305,8 +305,8 @@ fn Node.settle(edit self, take outcomes: Outcomes) -> Action {
 
 // Returns how much longer the node has to stand by with a cue, if no message cuts that short.
 fn Node.standby_left(self, cue: Cue, now: Moment) -> Duration {
-  if @heard_time is some(sent_at) and cue.at <= sent_at { return 0s }
-  @config.margin - (now - cue.at)
+  if @heard_time is some(sent_at) and cue.play_at <= sent_at { return 0s }
+  @config.margin - (now - cue.play_at)
 }
 
 // Returns how much longer the node can be sure that a deadline hasn't come.

@@ -184,7 +184,7 @@ test "on standby, a node asks at every retry for the later cues of its own that 
   cues = [
     cue(1, 3s, from: 2s),
     cue(2, 5s, from: 4s),
-    Cue { ..thunder(3, 5s), at: at(4s) },
+    Cue { ..thunder(3, 5s), play_at: at(4s) },
     cue(4, 5s, from: 4s),
   ]
   var node = standing_by(3s)

@@ -11,9 +11,15 @@ pub table is_for(target: Target, department: Department) -> Bool {
   _         | _         => false
 }
 
-// A cue may play from `at`, its time on the sheet, and has expired once the time reaches its
+// A cue may play from `play_at`, its time on the sheet, and has expired once the time reaches its
 // deadline.
-pub data Cue { number: CueNumber, target: Target, instruction: Text, at: Moment, deadline: Moment }
+pub data Cue {
+  number: CueNumber,
+  target: Target,
+  instruction: Text,
+  play_at: Moment,
+  deadline: Moment,
+}
 
 pub data Listing { number: CueNumber, target: Target, deadline: Moment }
 

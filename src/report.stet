@@ -37,8 +37,8 @@ table label(outcome: Outcome) -> Str {
 pub fn logs(show: Show, desks: [Desk]) -> Text {
   heading: List<Text> = ["cue", "instruction"]
   var rows: List<List<Text>> = [heading + desk_names(show)]
-  for index, call in show.calls {
-    var row: List<Text> = ["{index + 1}", call.instruction]
+  for index, line in show.sheet {
+    var row: List<Text> = ["{index + 1}", line.instruction]
     for each in desks {
       row.push(if each.journal.outcomes.get(index) is some(outcome) { label(outcome) } else { "?" })
     }
@@ -81,7 +81,7 @@ fn skips_by_department(show: Show, desks: [Desk]) -> Text {
     var own = 0, others = 0
     for i, outcome in desks[index].journal.outcomes {
       if outcome is not :skipped_late | :skipped_missing { continue }
-      if is_for(show.calls[i].target, department) { own += 1 } else { others += 1 }
+      if is_for(show.sheet[i].target, department) { own += 1 } else { others += 1 }
     }
 
     if others > 0 {
@@ -122,7 +122,7 @@ pub fn timeline(show: Show, events: [Event]) -> Text {
 fn describe(show: Show, what: Happening) -> Text? {
   match what {
     :called(cue, is_sent) => {
-      play_time = if show.standby > 0s { ", to play at {timestamp(cue.at)}" } else { "" }
+      play_time = if show.standby > 0s { ", to play at {timestamp(cue.play_at)}" } else { "" }
       deadline = timestamp(cue.deadline)
       ending = if is_sent { "" } else { ", but crashes before sending it" }
       "calls cue {cue.number} for {cue.target.name}{play_time}, good until {deadline}{ending}"

@@ -3,12 +3,12 @@ import ./faults { Dice, Faults, Percent }
 import ./helpers { at, cue, update }
 import ./node { Config }
 import ./protocol { Department }
-import ./sheet { Call }
+import ./sheet { Line }
 
 fn show_for(departments: [Department]) -> Show {
-  call = Call { at: at(0s), deadline: at(1s), target: :both, instruction: "go" }
+  line = Line { play_at: at(0s), deadline: at(1s), target: :both, instruction: "go" }
   nodes = departments.map(department => Config { department, margin: 0s, retry: 1s })
-  Show { calls: [call, call, call], nodes, heartbeat: 1s }
+  Show { sheet: [line, line, line], nodes, heartbeat: 1s }
 }
 
 test "the timeline names each kind of trouble, and who had it" {
@@ -84,7 +84,7 @@ test "the totals let a reader work out how many of its own cues each desk skippe
   crash: Percent,
 ) {
   var rng = random.new(seed)
-  show = Show { ..show_for([:lighting, :lighting, :sound]), calls: sheet.improvise(20, edit rng) }
+  show = Show { ..show_for([:lighting, :lighting, :sound]), sheet: sheet.improvise(20, edit rng) }
   trouble = Faults { loss, crash, max_delay: 500ms, max_write: 200ms, max_downtime: 2s }
   performance = cluster.perform(show, Dice(trouble, rng))
 
@@ -98,7 +98,7 @@ test "the totals let a reader work out how many of its own cues each desk skippe
     for event in performance.history {
       :logged(number, :skipped_late | :skipped_missing) = event.what else continue
       if event.machine != :desk(index) { continue }
-      if show.calls[number - 1].target.name == other { others += 1 } else { own += 1 }
+      if show.sheet[number - 1].target.name == other { others += 1 } else { own += 1 }
     }
 
     if others > 0 {
@@ -112,20 +112,20 @@ test "the totals let a reader work out how many of its own cues each desk skippe
 // With every message lost, each cue that goes out has a `misses` line. The last cue's lifetime
 // keeps the losses going until all have been called.
 test "a call's line says that it wasn't sent just when nothing went out" (seed: u64) {
-  calls = List.filled_by(30, i => Call {
-    at: at(i / 2 * 100ms),
+  lines = List.filled_by(30, i => Line {
+    play_at: at(i / 2 * 100ms),
     deadline: at(i / 2 * 100ms + if i == 29 { 1m } else { 50ms }),
     target: :both,
     instruction: "go",
   })
 
-  show = Show { ..show_for([:sound]), calls, standby: each(0s, 200ms) }
+  show = Show { ..show_for([:sound]), sheet: lines, standby: each(0s, 200ms) }
   trouble = Faults { loss: 100, crash: 50, max_write: 20ms, max_downtime: 50ms }
   events = cluster.perform(show, Dice(trouble, random.new(seed))).history
   sent = events.flat_map(event => if event.what is :lost_cues(numbers) { numbers } else { [] })
-  lines = timeline(show, events).lines().filter(line => line.contains("calls cue"))
-  expect lines.size == calls.size
-  for i, line in lines {
+  printed = timeline(show, events).lines().filter(line => line.contains("calls cue"))
+  expect printed.size == lines.size
+  for i, line in printed {
     expect line.ends_with(", but crashes before sending it") == not sent.has(i + 1)
   }
 }

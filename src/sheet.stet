@@ -1,4 +1,4 @@
-// The cue sheet, which says what the stage manager will call, and when.
+// The cue sheet, which says what is to play, and when.
 import random
 import time
 import ./protocol { Target }
@@ -8,7 +8,8 @@ pub const year = 365 * 24h
 
 pub type Span = Duration where 0s <= it <= year, "has to be from 0s to a year"
 
-pub data Call { at: Moment, deadline: Moment, target: Target, instruction: Text }
+// One cue, as the sheet has it. It's called `--standby` ahead of `play_at`, and numbered then.
+pub data Line { play_at: Moment, deadline: Moment, target: Target, instruction: Text }
 
 pub fn curtain_up() -> Moment { Moment.epoch() }
 
@@ -23,20 +24,20 @@ pub data BadLine { line_number: Int, problem: Problem }
 
 // Reads lines such as "1m30s 2s sound Thunder". Blank lines and those that start with # are
 // ignored.
-pub fn parse(text: Str) -> List<Call> {
-  var calls = List<Call>()
-  for index, line in with_line_feeds(text.trim_prefix("\u{feff}")).lines() {
-    if line.is_blank() or line.trim_start().starts_with("#") { continue }
+pub fn parse(text: Str) -> List<Line> {
+  var lines = List<Line>()
+  for index, row in with_line_feeds(text.trim_prefix("\u{feff}")).lines() {
+    if row.is_blank() or row.trim_start().starts_with("#") { continue }
     line_number = index + 1
-    call = parse_call(line) catch problem { fail BadLine { line_number, problem } }
-    if calls.last() is some(previous) and call.at < previous.at {
+    line = parse_line(row) catch problem { fail BadLine { line_number, problem } }
+    if lines.last() is some(previous) and line.play_at < previous.play_at {
       fail BadLine { line_number, problem: :out_of_order }
     }
 
-    calls.push(call)
+    lines.push(line)
   }
 
-  calls
+  lines
 }
 
 // `lines` only knows LF and CR LF. A line that ended in any other way would swallow the next cue.
@@ -49,13 +50,13 @@ fn with_line_feeds(text: Str) -> Text {
   plain
 }
 
-fn parse_call(line: Str) -> Call {
-  words = line.words().list()
+fn parse_line(row: Str) -> Line {
+  words = row.words().list()
   [elapsed, lifetime, target, _, ..] = words else fail Problem.too_short
-  at = curtain_up() + parse_span(elapsed)
-  Call {
-    at,
-    deadline: at + parse_span(lifetime),
+  play_at = curtain_up() + parse_span(elapsed)
+  Line {
+    play_at,
+    deadline: play_at + parse_span(lifetime),
     target: Target.from_name(target) else fail Problem.bad_target,
     instruction: words[3..].join(" "),
   }
@@ -77,14 +78,14 @@ table Effect | target: Target | instruction: Str {
 }
 
 // Makes up a show, with about one cue a second.
-pub fn improvise(cue_count: Size, edit rng: random.Rng) -> List<Call> {
-  var calls = List<Call>(), at = curtain_up()
+pub fn improvise(cue_count: Size, edit rng: random.Rng) -> List<Line> {
+  var lines = List<Line>(), play_at = curtain_up()
   for _ in 0..cue_count {
-    at += rng.between(0, 20) * 100ms
+    play_at += rng.between(0, 20) * 100ms
     effect = Effect.all[rng.below(Effect.all.size)]
-    deadline = at + rng.between(3, 30) * 100ms
-    calls.push(Call { at, deadline, target: effect.target, instruction: effect.instruction })
+    deadline = play_at + rng.between(3, 30) * 100ms
+    lines.push(Line { play_at, deadline, target: effect.target, instruction: effect.instruction })
   }
 
-  calls
+  lines
 }

@@ -2,15 +2,15 @@ import ./helpers { at }
 
 test "a sheet has a cue on each line, and two may share a time" {
   expect parse("# Act 1\n\n1m30s  2s  sound  Distant thunder\r\n90s 0s both Flash") == [
-    Call { at: at(90s), deadline: at(92s), target: :sound, instruction: "Distant thunder" },
-    Call { at: at(90s), deadline: at(90s), target: :both, instruction: "Flash" },
+    Line { play_at: at(90s), deadline: at(92s), target: :sound, instruction: "Distant thunder" },
+    Line { play_at: at(90s), deadline: at(90s), target: :both, instruction: "Flash" },
   ]
   expect parse(each("", "\u{feff}# Only a comment")) == []
 }
 
 test "a sheet whose lines end with CR alone loses no cue" {
-  expect parse("0s 1s both Dim\r1s 1s both Bell\r").map(call => call.instruction) == ["Dim", "Bell"]
-  expect parse("# Act 1\r0s 1s both Dim\r").map(call => call.instruction) == ["Dim"]
+  expect parse("0s 1s both Dim\r1s 1s both Bell\r").map(line => line.instruction) == ["Dim", "Bell"]
+  expect parse("# Act 1\r0s 1s both Dim\r").map(line => line.instruction) == ["Dim"]
 }
 
 // These are all the ways to end a line in Unicode.
@@ -26,18 +26,18 @@ table Ending          | chars: Str {
 }
 
 // A cue has the pause before it and its lifetime, in milliseconds.
-type Line = cue(u16, u16, Target) | comment | blank
+type Row = cue(u16, u16, Target) | comment | blank
 
 test "every cue and mistake is read from its own line, however the lines end" (
-  lines: List<(Line, Ending)>,
+  rows: List<(Row, Ending)>,
 ) {
-  var text = "", calls = List<Call>(), elapsed = 0s
-  for i, (line, ending) in lines {
-    match line {
+  var text = "", lines = List<Line>(), elapsed = 0s
+  for i, (row, ending) in rows {
+    match row {
       :cue(pause, lifetime, target) => {
         elapsed += Int(pause) * 1ms
         deadline = at(elapsed + Int(lifetime) * 1ms)
-        calls.push(Call { at: at(elapsed), deadline, target, instruction: "Déjà vu #{i}" })
+        lines.push(Line { play_at: at(elapsed), deadline, target, instruction: "Déjà vu #{i}" })
         text.add("{elapsed.ms()}ms {lifetime}ms\t{target.name} Déjà vu #{i}")
       }
       :comment => text.add("# 0s 1s both Cut in rehearsal")
@@ -47,9 +47,9 @@ test "every cue and mistake is read from its own line, however the lines end" (
     text.add(ending.chars)
   }
 
-  expect parse(text) == calls
+  expect parse(text) == lines
   _ = parse("{text}Curtain") catch e {
-    expect e == BadLine { line_number: lines.size + 1, problem: :too_short }
+    expect e == BadLine { line_number: rows.size + 1, problem: :too_short }
     return
   }
 
@@ -57,7 +57,7 @@ test "every cue and mistake is read from its own line, however the lines end" (
 }
 
 test "a time and a lifetime may each be a whole year" {
-  expect parse("365d 365d both Go").map(call => call.deadline) == [at(730 * 24h)]
+  expect parse("365d 365d both Go").map(line => line.deadline) == [at(730 * 24h)]
 }
 
 table Mistake        | line: Str            | problem: Problem {
@@ -82,8 +82,8 @@ test "a mistake is reported with its line" {
 
 test "an improvised show is in order, and each cue has time to fire" (count: u8, seed: u64) {
   var rng = random.new(seed)
-  calls = improvise(count, edit rng)
-  expect calls.size == count
-  expect calls.map(call => call.at).is_sorted()
-  expect calls.all(call => call.deadline - call.at >= 300ms)
+  lines = improvise(count, edit rng)
+  expect lines.size == count
+  expect lines.map(line => line.play_at).is_sorted()
+  expect lines.all(line => line.deadline - line.play_at >= 300ms)
 }

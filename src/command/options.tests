@@ -17,7 +17,7 @@ fn direct_run(
   trouble: Faults,
 ) -> Text {
   var rng = random.new(seed)
-  show = Show { calls: sheet.improvise(cue_count, edit rng), nodes, heartbeat }
+  show = Show { sheet: sheet.improvise(cue_count, edit rng), nodes, heartbeat }
   report.timeline(show, cluster.perform(show, Dice(trouble, rng)).history)
 }
 
