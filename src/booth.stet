@@ -41,6 +41,22 @@ spec fn remembers(manager: Manager, sheet: [Line], standby: Span, now: Moment) -
     }
 }
 
+// Any message announces just what's saved, and says when it was sent. A booth that followed a sheet
+// still does, and its message is true to that sheet.
+spec fn Booth.speaks_truly(self, message: Update?, earlier: Booth, now: Moment) -> Bool {
+  (if message is some(update) {
+    update.bulletin.latest == @saved.latest and update.sent_at == now
+  })
+    and every sheet: List<Line> {
+      every standby: Span {
+        if earlier.follows(sheet, standby, now) {
+          @follows(sheet, standby, now)
+            and if message is some(update) { is_true_update(update, sheet, now) }
+        }
+      }
+    }
+}
+
 pub fn Booth.new() -> Booth { Booth {} }
 
 pub fn Booth.is_up(self) -> Bool { @memory is not none }
@@ -66,18 +82,7 @@ pub fn Booth.begin_call(edit self, due: [Line], now: Moment) {
 
 // Lets the disk finish its write, if it has one, and returns the broadcast that may now be sent.
 pub fn Booth.finish_write(edit self, now: Moment) -> Update? {
-  claim if result is some(update) {
-    update.bulletin.latest == @saved.latest and update.sent_at == now
-  }
-
-  claim every sheet: List<Line> {
-    every standby: Span {
-      if (old self).follows(sheet, standby, now) {
-        @follows(sheet, standby, now)
-          and if result is some(update) { is_true_update(update, sheet, now) }
-      }
-    }
-  }
+  claim @speaks_truly(result, old self, now)
 
   Draft { manager, cues } = try @writing.take()
   @saved = manager
@@ -85,24 +90,22 @@ pub fn Booth.finish_write(edit self, now: Moment) -> Update? {
   @saved.broadcast(cues, now)
 }
 
-// Returns the repair for a request, or with no request, a heartbeat. A booth that's down is silent.
-pub fn Booth.update(edit self, request: Request?, now: Moment) -> Update? {
-  claim if result is some(update) {
-    update.bulletin.latest == @saved.latest and update.sent_at == now
-  }
-
-  claim every sheet: List<Line> {
-    every standby: Span {
-      if (old self).follows(sheet, standby, now) {
-        @follows(sheet, standby, now)
-          and if result is some(update) { is_true_update(update, sheet, now) }
-      }
-    }
-  }
+// A GO is one of these too, sent at a cue's time. A booth that's down is silent.
+pub fn Booth.heartbeat(edit self, now: Moment) -> Update? {
+  claim @speaks_truly(result, old self, now)
 
   edit running = @memory else return none
   running.forget_expired(now)
-  if request is some(asked) { running.repair(asked, now) } else { running.heartbeat(now) }
+  running.heartbeat(now)
+}
+
+// A booth that's down doesn't answer.
+pub fn Booth.repair(edit self, request: Request, now: Moment) -> Update? {
+  claim @speaks_truly(result, old self, now)
+
+  edit running = @memory else return none
+  running.forget_expired(now)
+  running.repair(request, now)
 }
 
 pub fn Booth.crash(edit self) {

@@ -12,14 +12,14 @@ fn booth_saving_a_cue() -> Booth {
 
 test "a cue that was never saved is never mentioned" {
   var booth = booth_saving_a_cue()
-  expect booth.update(none, at(0s))?.bulletin.latest == 0
+  expect booth.heartbeat(at(0s))?.bulletin.latest == 0
 
   booth.crash()
-  expect booth.update(none, at(0s)) is none
+  expect booth.heartbeat(at(0s)) is none
 
   booth.restart()
   expect booth.finish_write(at(0s)) is none
-  expect booth.update(none, at(0s))?.bulletin.latest == 0
+  expect booth.heartbeat(at(0s))?.bulletin.latest == 0
 }
 
 test "a cue that was saved can be repaired after a restart, until it expires" {
@@ -27,8 +27,8 @@ test "a cue that was saved can be repaired after a restart, until it expires" {
   broadcast = booth.finish_write(at(999ms))
   booth.crash()
   booth.restart()
-  expect booth.update(Request { missing: [1] }, at(999ms)) == broadcast
-  expect booth.update(Request { missing: [1] }, at(1s))?.cues.size == 0
+  expect booth.repair(Request { missing: [1] }, at(999ms)) == broadcast
+  expect booth.repair(Request { missing: [1] }, at(1s))?.cues.size == 0
 }
 
 test "an expired cue is dropped from the next save, so that bulletins stay short" {
@@ -43,19 +43,19 @@ test "a backlog is announced only once it's saved, and a crash leaves all of it 
   has_landed = each(false, true)
   var booth = Booth()
   booth.begin_call([line_at(0s), line_at(2s), line_at(2s)], at(2s))
-  expect booth.update(none, at(2s))?.bulletin == protocol.Bulletin {}
+  expect booth.heartbeat(at(2s))?.bulletin == protocol.Bulletin {}
   if has_landed {
     expect booth.finish_write(at(2s))?.cues.map(cue => cue.number) == [1, 2, 3]
   }
 
   booth.crash()
   booth.restart()
-  expect booth.update(none, at(2s))?.bulletin.latest == if has_landed { 3 } else { 0 }
+  expect booth.heartbeat(at(2s))?.bulletin.latest == if has_landed { 3 } else { 0 }
 }
 
 test "each message says when it was sent, which for a call is when its save ends" {
   var booth = booth_saving_a_cue()
   expect booth.finish_write(at(20ms))?.sent_at == at(20ms)
-  expect booth.update(none, at(30ms))?.sent_at == at(30ms)
-  expect booth.update(Request { missing: [1] }, at(40ms))?.sent_at == at(40ms)
+  expect booth.heartbeat(at(30ms))?.sent_at == at(30ms)
+  expect booth.repair(Request { missing: [1] }, at(40ms))?.sent_at == at(40ms)
 }

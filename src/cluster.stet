@@ -341,7 +341,7 @@ fn Cluster.plan_gos(edit self, saved: [Cue]) {
 
 // A booth that's down gives no GO, then or later.
 fn Cluster.give_go(edit self, numbers: List<CueNumber>) {
-  update = @booth.update(none, @agenda.now) else return
+  update = @booth.heartbeat(@agenda.now) else return
   @note(:booth, :gave_go(numbers))
   @broadcast(update)
 }
@@ -373,7 +373,7 @@ fn Cluster.run_desk(edit self, index: Size) {
 // A real booth would send heartbeats for ever. These stop once they have nothing left to tell,
 // which is what ends the simulation.
 fn Cluster.send_heartbeat(edit self) {
-  if @booth.update(none, @agenda.now) is some(update) { @broadcast(update) }
+  if @booth.heartbeat(@agenda.now) is some(update) { @broadcast(update) }
 
   cue_count = @show.sheet.size
   all_have_logged = @desks.all(each => each.journal.outcomes.size == cue_count)
@@ -390,7 +390,7 @@ fn Cluster.send_heartbeat(edit self) {
 }
 
 fn Cluster.repair(edit self, index: Size, request: Request) {
-  update = @booth.update(request, @agenda.now) else return
+  update = @booth.repair(request, @agenda.now) else return
   if not update.cues.is_empty() { @note(:booth, :resent(update.cues.map(cue => cue.number))) }
   @send_update(index, update)
 }
