@@ -1,27 +1,36 @@
 import random
 import ./faults { Faults }
-import ./helpers { at, cue, expect_rate, expect_spread, update }
+import ./helpers { at, configs, cue, expect_rate, expect_spread, line, update }
 import ./journal { Outcome }
 
 fn show_of(lines: [Line], margin: node.Margin = 0s) -> Show {
-  nodes = protocol.Department.all.map(department => Config { department, margin, retry: 50ms })
-  Show { sheet: lines, nodes, heartbeat: 100ms }
+  Show { sheet: lines, nodes: configs([:lighting, :sound], margin, 50ms), heartbeat: 100ms }
 }
 
 fn storm(lifetime: Duration) -> Show {
   show_of([
-    Line { play_at: at(1s), deadline: at(1s + lifetime), target: :lighting, instruction: "dim" },
-    Line { play_at: at(2s), deadline: at(2s + lifetime), target: :sound, instruction: "thunder" },
-    Line { play_at: at(2s), deadline: at(2s + lifetime), target: :both, instruction: "blackout" },
+    line(1s, 1s + lifetime, :lighting, "dim"),
+    line(2s, 2s + lifetime, :sound, "thunder"),
+    line(2s, 2s + lifetime, :both, "blackout"),
   ])
 }
 
-fn logs(show: Show, trouble: Faults, seed: u64) -> List<List<Outcome>> {
-  perform(show, Dice(trouble, random.new(seed))).desks.map(each => each.journal.outcomes)
+fn dice_for(trouble: Faults, seed: u64 = 1) -> Dice { Dice(trouble, random.new(seed)) }
+
+fn events_of(show: Show, trouble: Faults = Faults {}, seed: u64 = 1) -> List<Event> {
+  perform(show, dice_for(trouble, seed)).history
+}
+
+fn logs(show: Show, trouble: Faults = Faults {}, seed: u64 = 1) -> List<List<Outcome>> {
+  perform(show, dice_for(trouble, seed)).desks.map(each => each.journal.outcomes)
+}
+
+fn times_of(events: [Event], machine: Machine, is_wanted: fn(Happening) -> Bool) -> List<Moment> {
+  events.filter(event => event.machine == machine and is_wanted(event.what)).map(event => event.at)
 }
 
 test "in a perfect world, each cue fires as it's called" {
-  performance = perform(storm(1s), Dice(Faults {}, random.new(1)))
+  performance = perform(storm(1s), dice_for(Faults {}))
   firings =
     performance.history.filter(event => event.what is :fired(_) and event.machine == :desk(0))
   expect firings.map(event => event.at) == [at(1s), at(2s)]
@@ -35,10 +44,10 @@ test "given time, every cue gets through a bad network, including the last" (see
 
 test "if nothing gets through in time, every cue is logged as a skip" {
   skips = List.filled(3, Outcome.skipped_missing)
-  expect logs(storm(1s), Faults { loss: 100 }, 1) == [skips, skips]
+  expect logs(storm(1s), Faults { loss: 100 }) == [skips, skips]
 }
 
-test "a show may have no cues" { expect logs(show_of([]), Faults {}, 1) == [[], []] }
+test "a show may have no cues" { expect logs(show_of([])) == [[], []] }
 
 test "with time to spare, crashes cost no cue but those that they leave in doubt" (seed: u64) {
   trouble = Faults { crash: 100, max_write: 5ms, max_downtime: 10ms }
@@ -55,7 +64,7 @@ test "the logs are completed even if every machine is down when the show ends" (
 
 test "a desk settles a gap by the deadline, with no heartbeat to wake it" (seed: u64) {
   show = Show { ..storm(1500ms), heartbeat: 1h }
-  events = perform(show, Dice(Faults { loss: 80 }, random.new(seed))).history
+  events = events_of(show, Faults { loss: 80 }, seed)
   for asking in events {
     :asked(missing) = asking.what else continue
     for event in events {
@@ -71,10 +80,10 @@ test "a desk settles a gap by the deadline, with no heartbeat to wake it" (seed:
 type Pause = Int where 0 <= it <= 15  // In milliseconds, so that cues often fall due during a save.
 
 fn show_with_pauses(pauses: [Pause]) -> Show {
-  var lines = List<Line>(), now = at(0s)
+  var lines = List<Line>(), elapsed = 0s
   for pause in pauses {
-    now += pause * 1ms
-    lines.push(Line { play_at: now, deadline: now + 100ms, target: :both, instruction: "go" })
+    elapsed += pause * 1ms
+    lines.push(line(elapsed, elapsed + 100ms))
   }
 
   show_of(lines)
@@ -88,7 +97,7 @@ test "the manager calls each cue in order, within two saves of when it's due or 
   show = Show { ..show_with_pauses(pauses), standby: each(0s, 30ms) }
   trouble = Faults { crash: each(0, 30), max_write: 20ms, max_downtime: 200ms }
   var called = 0, up_since = at(0s)
-  for event in perform(show, Dice(trouble, random.new(seed))).history {
+  for event in events_of(show, trouble, seed) {
     if event.machine is :booth and event.what is :restarted { up_since = event.at }
     :called(next, _) = event.what else continue
     due = max(show.sheet[called].play_at - show.standby, at(0s))
@@ -112,7 +121,7 @@ test "cues that were called ahead get one GO at their time, unless the manager i
 ) {
   show = Show { ..show_with_pauses(pauses), standby: each(0s, 10ms, 1h) }
   trouble = Faults { crash: each(0, 30), max_write: each(0s, 20ms), max_downtime: each(0s, 20ms) }
-  events = perform(show, Dice(trouble, random.new(seed))).history
+  events = events_of(show, trouble, seed)
   var expected = Map<Moment, List<CueNumber>>()
   for event in events {
     :called(next, _) = event.what else continue
@@ -128,7 +137,7 @@ test "cues that were called ahead get one GO at their time, unless the manager i
 
 test "a cue that expires at its time still gets its GO" {
   show = Show { ..storm(0s), standby: 1s }
-  events = perform(show, Dice(Faults {}, random.new(1))).history
+  events = events_of(show)
   expect times_of(events, :booth, what => what is :gave_go(_)) == [at(1s), at(2s)]
 }
 
@@ -137,29 +146,23 @@ test "a cue behind any burst that a desk needn't fire plays within three saves" 
   ahead: List<(protocol.Target, Bool)>,
   seed: u64,
 ) {
-  last = Line {
-    play_at: at(1s),
-    deadline: at(1s + 60ms + 1us),
-    target: :lighting,
-    instruction: "go",
-  }
-
+  last = line(1s, 1s + 60ms + 1us, :lighting)
   burst = ahead.map(((target, is_long)) => Line {
     ..last,
     target,
     deadline: if target is :sound and is_long { at(10s) } else { at(1s) },
   })
 
-  performance = perform(show_of(burst + [last]), Dice(Faults { max_write: 20ms }, random.new(seed)))
+  performance = perform(show_of(burst + [last]), dice_for(Faults { max_write: 20ms }, seed))
   expect performance.desks[0].played == [ahead.size + 1]
 }
 
 // Returns a cluster with nothing on its agenda, so that a test can decide what happens.
-fn idle_cluster(show: Show, trouble: Faults) -> Cluster {
+fn idle_cluster(show: Show, trouble: Faults = Faults {}) -> Cluster {
   Cluster {
     show,
     last_deadline: at(120ms),
-    dice: Dice(trouble, random.new(1)),
+    dice: dice_for(trouble),
     agenda: Agenda(at(0s)),
     desks: show.nodes.map(config => Desk(config)),
     clock_offsets: show.nodes.map(_ => 0s),
@@ -168,23 +171,34 @@ fn idle_cluster(show: Show, trouble: Faults) -> Cluster {
   }
 }
 
+// Returns an idle cluster whose manager has saved every cue, and sent none.
+fn primed_cluster(show: Show, trouble: Faults = Faults {}) -> Cluster {
+  var cluster = idle_cluster(show, trouble)
+  cluster.booth.begin_call(show.sheet, at(0s))
+  _ = cluster.booth.finish_write(at(0s))
+  cluster
+}
+
+// Handles every task, until the agenda is empty.
+fn Cluster.play_out(edit self) {
+  while @agenda.advance() is some(task) { @handle(task) }
+}
+
 // Returns a cluster whose first desk has just heard of a cue that expires at 120ms, from a manager
 // that's down for good.
 fn cluster_with_a_gap(show: Show) -> Cluster {
-  var cluster = idle_cluster(show, Faults {})
+  var cluster = idle_cluster(show)
   cluster.booth.crash()
   cluster.handle(:update_arrives(0, update([cue(1, 120ms)])))
   cluster
 }
 
-fn one_short_cue() -> Show {
-  show_of([Line { play_at: at(0s), deadline: at(120ms), target: :both, instruction: "go" }], 10ms)
-}
+fn one_short_cue() -> Show { show_of([line(0s, 120ms)], 10ms) }
 
 test "a desk is woken just when it asks, for each retry and then for the skip" {
   show = one_short_cue()
   var cluster = cluster_with_a_gap(show)
-  while cluster.agenda.advance() is some(task) { cluster.handle(task) }
+  cluster.play_out()
 
   deeds = cluster.history.filter(event => event.what is not :waited_for(_))
   expect deeds.map(event => (event.at, event.what)) == [
@@ -205,21 +219,17 @@ test "a wait is on record, whatever ends it" {
 }
 
 test "a standby is on record as one wait, however many heartbeats it lasts for" {
-  line = Line { play_at: at(10m), deadline: at(11m), target: :both, instruction: "go" }
-  show = Show { ..show_of([line], 10ms), standby: 1h }
-  events = perform(show, Dice(Faults {}, random.new(1))).history
+  show = Show { ..show_of([line(10m, 11m)], 10ms), standby: 1h }
+  events = events_of(show)
   expect times_of(events, :desk(0), what => what is :waited_for(1)) == [at(10m)]
 }
 
 test "a desk on standby learns of a lost cue from a heartbeat, and gets it before its time" {
-  line = Line { play_at: at(1m), deadline: at(2m), target: :both, instruction: "go" }
-  show = Show { ..show_of([line, line]), standby: 1m }
-  var cluster = idle_cluster(show, Faults {})
-  cluster.booth.begin_call(show.sheet, at(0s))
-  _ = cluster.booth.finish_write(at(0s))
+  show = Show { ..show_of([line(1m, 2m), line(1m, 2m)]), standby: 1m }
+  var cluster = primed_cluster(show)
   cluster.handle(:update_arrives(0, update([cue(1, 2m, from: 1m)], carrying: [1])))
   cluster.handle(:update_arrives(0, cluster.booth.saved.heartbeat(at(0s))))
-  while cluster.agenda.advance() is some(task) { cluster.handle(task) }
+  cluster.play_out()
 
   expect times_of(cluster.history, :desk(0), what => what is :asked(_)) == [at(0s)]
   expect times_of(cluster.history, :desk(0), what => what is :fired(_)) == [at(1m), at(1m)]
@@ -228,7 +238,7 @@ test "a desk on standby learns of a lost cue from a heartbeat, and gets it befor
 test "heartbeats come at the show's interval" {
   heartbeat = each(1ms, 70ms, 1m)
   show = Show { ..one_short_cue(), heartbeat }
-  var cluster = idle_cluster(show, Faults {})
+  var cluster = idle_cluster(show)
   cluster.handle(:heartbeat)
   while cluster.agenda.advance() is some(:update_arrives(_, _)) {}
   expect cluster.agenda.now == at(heartbeat)
@@ -236,9 +246,7 @@ test "heartbeats come at the show's interval" {
 
 test "a repair goes to the desk that asked, and is on record" {
   show = one_short_cue()
-  var cluster = idle_cluster(show, Faults {})
-  cluster.booth.begin_call(show.sheet, at(0s))
-  _ = cluster.booth.finish_write(at(0s))
+  var cluster = primed_cluster(show)
   cluster.handle(:request_arrives(1, Request { missing: [1] }, at(0s)))
   expect cluster.history == [Event { at: at(0s), machine: :booth, what: :resent([1]) }]
   expect cluster.agenda.advance() == :update_arrives(1, update([cue(1, 120ms)], carrying: [1]))
@@ -247,9 +255,7 @@ test "a repair goes to the desk that asked, and is on record" {
 
 test "a GO tells every desk all that a heartbeat does" {
   show = one_short_cue()
-  var cluster = idle_cluster(show, Faults {})
-  cluster.booth.begin_call(show.sheet, at(0s))
-  _ = cluster.booth.finish_write(at(0s))
+  var cluster = primed_cluster(show)
   cluster.handle(:go([1]))
   for index in 0..2 {
     expect cluster.agenda.advance() == :update_arrives(index, update([cue(1, 120ms)]))
@@ -261,13 +267,11 @@ test "a GO tells every desk all that a heartbeat does" {
 test "one request repairs all of a desk's gaps, whichever desk it is" {
   one = one_short_cue()
   show = Show { ..one, sheet: List.filled(3, one.sheet[0]), nodes: List.filled(5, one.nodes[0]) }
-  var cluster = idle_cluster(show, Faults {})
-  cluster.booth.begin_call(show.sheet, at(0s))
-  _ = cluster.booth.finish_write(at(0s))
+  var cluster = primed_cluster(show)
 
   index = each(0..5)
   cluster.handle(:update_arrives(index, cluster.booth.saved.heartbeat(at(0s))))
-  while cluster.agenda.advance() is some(task) { cluster.handle(task) }
+  cluster.play_out()
 
   expect times_of(cluster.history, :desk(index), what => what is :asked(_)) == [at(0s)]
   expect cluster.desks[index].played == [1, 2, 3]
@@ -302,7 +306,7 @@ test "no desk sits on its next cue once its clock or any message shows that the 
     max_clock_error: 10ms,
   }
 
-  var cluster = Cluster.open(show, Dice(trouble, random.new(seed)))
+  var cluster = Cluster.open(show, dice_for(trouble, seed))
   var inboxes = List.filled(2, Inbox {})
   while cluster.agenda.advance() is some(task) {
     for i, inbox in inboxes {
@@ -322,20 +326,6 @@ test "no desk sits on its next cue once its clock or any message shows that the 
       expect inbox.latest_sent is some(sent_at) and sent_at < time
     }
   }
-}
-
-test "a seed gives the same starting clocks and the same crashes, whatever the standby" (
-  seed: u64,
-) {
-  trouble = Faults { loss: 30, crash: 60, max_delay: 80ms, max_write: 20ms, max_clock_error: 20ms }
-  plain = storm(1s)
-  ahead = Show { ..plain, standby: each(1ms, 1500ms, 1h) }
-  dice = Dice(trouble, random.new(seed))
-  expect Cluster.open(ahead, dice).clock_offsets == Cluster.open(plain, dice).clock_offsets
-
-  // With no downtime, every crash that's planned finds its machine up.
-  expect perform(ahead, dice).history.filter(event => event.what is :crashed)
-    == perform(plain, dice).history.filter(event => event.what is :crashed)
 }
 
 // The rest check that each fault reaches the machines, since a show with no faults passes any
@@ -384,18 +374,8 @@ test "every kind of message can be lost, repeated and delayed" {
 
 // The cues are a minute apart, so that what happens to one is over before the next.
 fn slow_show(lifetime: Duration) -> Show {
-  lines = List.filled_by(1000, i => Line {
-    play_at: at(i * 1m),
-    deadline: at(i * 1m + lifetime),
-    target: :both,
-    instruction: "go",
-  })
-
+  lines = List.filled_by(1000, i => line(i * 1m, i * 1m + lifetime))
   Show { ..show_of(lines), heartbeat: 1m }
-}
-
-fn times_of(events: [Event], machine: Machine, is_wanted: fn(Happening) -> Bool) -> List<Moment> {
-  events.filter(event => event.machine == machine and is_wanted(event.what)).map(event => event.at)
 }
 
 fn lags(starts: [Moment], ends: [Moment]) -> List<Duration> {
@@ -408,7 +388,7 @@ fn each_machine() -> Machine { each(Machine.booth, :desk(0), :desk(1)) }
 test "every machine crashes, the manager's included, and is down for its downtime" {
   machine = each_machine()
   show = slow_show(10s)
-  events = perform(show, Dice(Faults { crash: 100, max_downtime: 5s }, random.new(1))).history
+  events = events_of(show, Faults { crash: 100, max_downtime: 5s })
   crashes = times_of(events, machine, what => what is :crashed)
   after_call = lags(show.sheet.map(line => line.play_at), crashes)
   expect_rate(after_call.map(lag => lag == 0s), 50)
@@ -420,7 +400,7 @@ test "a machine does nothing while it's down" {
   machine = each_machine()
   trouble = Faults { loss: 30, crash: 100, max_delay: 1s, max_write: 1s, max_downtime: 5s }
   var is_down = false
-  for event in perform(slow_show(2s), Dice(trouble, random.new(1))).history {
+  for event in events_of(slow_show(2s), trouble) {
     if event.machine != machine or event.what is :lost_cues(_) { continue }
     expect is_down == (event.what is :restarted)
     is_down = event.what is :crashed
@@ -442,13 +422,13 @@ test "a manager that has crashed sends nothing, and a save that it lost is gone"
 
 test "a desk logs its doubt as soon as it restarts, with no message to prompt it" {
   show = one_short_cue()
-  var cluster = idle_cluster(show, Faults {})
+  var cluster = idle_cluster(show)
   cluster.handle(:update_arrives(0, update([cue(1, 120ms)], carrying: [1])))
   cluster.resume(:desk(0))
   cluster.desks[0].crash()
   cluster.agenda = Agenda(at(0s))
   cluster.handle(:restart(:desk(0)))
-  while cluster.agenda.advance() is some(task) { cluster.handle(task) }
+  cluster.play_out()
   expect cluster.desks[0].journal.outcomes == [:in_doubt]
 }
 
@@ -456,7 +436,7 @@ test "a manager that's down at a cue's time calls it when it's back, with the sa
   show = one_short_cue()
   var cluster = idle_cluster(show, Faults { max_downtime: 1h })
   cluster.handle(:crash(:booth))
-  while cluster.agenda.advance() is some(task) { cluster.handle(task) }
+  cluster.play_out()
 
   expect cluster.agenda.now > at(120ms)
   expect cluster.history.filter(event => event.at == cluster.agenda.now).map(event => event.what)
@@ -470,7 +450,7 @@ test "a manager that's down at a cue's time calls it when it's back, with the sa
 
 test "the manager's save, the intent and the outcome each take time" {
   show = slow_show(10s)
-  events = perform(show, Dice(Faults { max_write: 1s }, random.new(1))).history
+  events = events_of(show, Faults { max_write: 1s })
   called = times_of(events, :booth, what => what is :called(_, _))
   fired = times_of(events, :desk(0), what => what is :fired(_))
   expect_spread(lags(show.sheet.map(line => line.play_at), called), 0s, 1s)
@@ -480,7 +460,7 @@ test "the manager's save, the intent and the outcome each take time" {
 
 test "a save that's under way at a crash may land or be lost, and nothing comes of it yet" {
   show = one_short_cue()
-  var cluster = idle_cluster(show, Faults {})
+  var cluster = idle_cluster(show)
   var booth_saves = List<Bool>(), desk_saves = List<Bool>()
   for _ in 0..2000 {
     cluster.booth = Booth()
@@ -504,31 +484,27 @@ test "a save that's under way at a crash may land or be lost, and nothing comes 
 test "each desk has its own clock error" {
   config = Config { department: :sound, margin: 0s, retry: 1s }
   show = Show { ..storm(0s), nodes: List.filled(2000, config) }
-  expect_rate(logs(show, Faults { max_clock_error: 1s }, 1).map(log => log[2] is :fired), 50)
+  expect_rate(logs(show, Faults { max_clock_error: 1s }).map(log => log[2] is :fired), 50)
 }
 
 test "a desk's clock gets a new error at each restart, and only then" {
-  for log in logs(slow_show(0s), Faults { max_clock_error: 1s, crash: 100 }, 1) {
+  for log in logs(slow_show(0s), Faults { max_clock_error: 1s, crash: 100 }) {
     expect_rate(log.map(outcome => outcome is :fired), 50)
   }
 
-  for log in logs(slow_show(0s), Faults { max_clock_error: 1s }, 1) {
+  for log in logs(slow_show(0s), Faults { max_clock_error: 1s }) {
     expect log.all(outcome => outcome == log[0])
   }
 }
 
 test "losses go on until the last deadline, and the next heartbeat gets through" {
-  show = show_of([
-    Line { play_at: at(0s), deadline: at(each(4901ms, 5s)), target: :both, instruction: "long" },
-    Line { play_at: at(1s), deadline: at(2s), target: :both, instruction: "short" },
-  ])
-
-  events = perform(show, Dice(Faults { loss: 100 }, random.new(1))).history
+  show = show_of([line(0s, each(4901ms, 5s), :both, "long"), line(1s, 2s, :both, "short")])
+  events = events_of(show, Faults { loss: 100 })
   expect times_of(events, :desk(0), what => what is :logged(_, _)) == [at(5s), at(5s)]
 }
 
 test "no machine crashes from the last deadline on" (seed: u64) {
-  events = perform(storm(1s), Dice(Faults { crash: 100, max_delay: 2s }, random.new(seed))).history
+  events = events_of(storm(1s), Faults { crash: 100, max_delay: 2s }, seed)
   expect events.all(event => event.what is not :crashed or event.at < at(3s))
 }
 
@@ -553,7 +529,7 @@ test "messages that are on their way when the cable is pulled still arrive, repe
 test "a cable is out from its first instant up to its last, through crashes and restarts" {
   outage = unplugged(each(Machine.booth, :desk(0)), 10m, 20m)
   trouble = Faults { crash: each(0, 100), outage }
-  events = perform(slow_show(10s), Dice(trouble, random.new(1))).history
+  events = events_of(slow_show(10s), trouble)
   lines = times_of(events, :booth, what => what is :called(_, _))
   losses = times_of(events, :desk(0), what => what is :lost_cues(_))
   expect losses.all(time => at(10m) <= time < at(20m))
@@ -566,24 +542,29 @@ test "a cable is out from its first instant up to its last, through crashes and 
 test "a cable that's out past the last deadline holds up the log until the next heartbeat" {
   (to, heard) = each((3s, 3s), (3s + 1us, 3.1s), (59.95s, 1m), (1m, 1m), (sheet.year, sheet.year))
   outage = unplugged(each(Machine.booth, :desk(0)), 0s, to)
-  events = perform(storm(1s), Dice(Faults { outage }, random.new(1))).history
+  events = events_of(storm(1s), Faults { outage })
   expect times_of(events, :desk(0), what => what is :logged(_, :skipped_missing))
     == List.filled(3, at(heard))
 }
 
-test "a seed gives the same starting clocks and the same crashes, with or without a pulled cable" (
+test "a seed gives the same starting clocks and planned crashes, whatever the standby or cable" (
   seed: u64,
 ) {
-  show = storm(1s)
-  trouble = Faults { loss: 30, crash: 60, max_delay: 80ms, max_write: 20ms, max_clock_error: 20ms }
-  outage = unplugged(each_machine(), each(0s, 1.5s), 2.5s)
-  plain = Dice(trouble, random.new(seed))
-  pulled = Dice(Faults { ..trouble, outage }, random.new(seed))
-  expect Cluster.open(show, pulled).clock_offsets == Cluster.open(show, plain).clock_offsets
+  plain_show = storm(1s)
+  plain = Faults { loss: 30, crash: 60, max_delay: 80ms, max_write: 20ms, max_clock_error: 20ms }
+  show = Show { ..plain_show, standby: each(0s, 1ms, 1500ms, 1h) }
+  trouble = if each(false, true) {
+    Faults { ..plain, outage: unplugged(each_machine(), each(0s, 1.5s), 2.5s) }
+  } else {
+    plain
+  }
+
+  expect Cluster.open(show, dice_for(trouble, seed)).clock_offsets
+    == Cluster.open(plain_show, dice_for(plain, seed)).clock_offsets
 
   // With no downtime, every crash that's planned finds its machine up.
-  expect perform(show, pulled).history.filter(event => event.what is :crashed)
-    == perform(show, plain).history.filter(event => event.what is :crashed)
+  expect events_of(show, trouble, seed).filter(event => event.what is :crashed)
+    == events_of(plain_show, plain, seed).filter(event => event.what is :crashed)
 }
 
 // Calls, GOs and half of the crashes and restarts fall on whole seconds here.
@@ -594,7 +575,7 @@ test "unplugging and plugging in are each on record once, ahead of all else at t
   (from, to) = each((0s, 1s), (1s, 2s), (2s, 1m), (1m, 2m))
   show = Show { ..storm(1s), standby: each(0s, 1s) }
   trouble = Faults { crash: 70, outage: unplugged(machine, from, to) }
-  events = perform(show, Dice(trouble, random.new(seed))).history
+  events = events_of(show, trouble, seed)
   pulled = Event { at: at(from), machine, what: :unplugged }
   back = Event { at: at(to), machine, what: :plugged_in }
   expect events.filter(event => event.what is :unplugged | :plugged_in) == [pulled, back]
@@ -606,19 +587,17 @@ test "a cable makes no difference to a show until it's pulled" (seed: u64) {
   from = each(1.5s, 2.1s, 1m)
   trouble = Faults { loss: 30, crash: 30, max_delay: 80ms, max_write: 20ms, max_downtime: 1s }
   outage = unplugged(each_machine(), from, 2m)
-  plain = perform(storm(1s), Dice(trouble, random.new(seed))).history
-  pulled = perform(storm(1s), Dice(Faults { ..trouble, outage }, random.new(seed))).history
+  plain = events_of(storm(1s), trouble, seed)
+  pulled = events_of(storm(1s), Faults { ..trouble, outage }, seed)
   expect pulled.filter(event => event.at < at(from)) == plain.filter(event => event.at < at(from))
 }
 
 test "an unplugged manager answers a request that was on its way, and later ones are lost" {
   show = one_short_cue()
-  var cluster = idle_cluster(show, Faults { outage: unplugged(:booth, 10ms, 1s) })
-  cluster.booth.begin_call(show.sheet, at(0s))
-  _ = cluster.booth.finish_write(at(0s))
+  var cluster = primed_cluster(show, Faults { outage: unplugged(:booth, 10ms, 1s) })
   cluster.agenda.add(20ms, :request_arrives(0, Request { missing: [1] }, at(0s)))
   cluster.agenda.add(70ms, :update_arrives(0, update([cue(1, 120ms)])))
-  while cluster.agenda.advance() is some(task) { cluster.handle(task) }
+  cluster.play_out()
 
   deeds = cluster.history.filter(event => event.what is not :waited_for(_))
   expect deeds.map(event => (event.at, event.machine, event.what)) == [

@@ -1,8 +1,24 @@
 import ./faults { Percent }
-import ./protocol { Bulletin, Cue, CueNumber, Listing, Update }
+import ./node { Config, Margin, RetryInterval }
+import ./protocol { Bulletin, Cue, CueNumber, Department, Listing, Target, Update }
+import ./sheet { Line }
 
 // Returns the time this long after the show starts.
 pub fn at(elapsed: Duration) -> Moment { Moment.epoch() + elapsed }
+
+// Both times count from the start of the show.
+pub fn line(
+  from: Duration,
+  deadline: Duration,
+  target: Target = :both,
+  instruction: Str = "go",
+) -> Line {
+  Line { play_at: at(from), deadline: at(deadline), target, instruction }
+}
+
+pub fn configs(departments: [Department], margin: Margin, retry: RetryInterval) -> List<Config> {
+  departments.map(department => Config { department, margin, retry })
+}
 
 pub fn cue(number: CueNumber, deadline: Duration, from: Duration = 0s) -> Cue {
   Cue { number, target: :both, instruction: "go", play_at: at(from), deadline: at(deadline) }
