@@ -1,6 +1,6 @@
 import random
 import ./faults { Dice, Faults, Outage, Percent }
-import ./helpers { at, cue }
+import ./helpers { at, configs, cue, line }
 import ./history { Happening, Machine }
 import ./protocol { Department, Target }
 
@@ -10,16 +10,23 @@ fn find_violations(show: Show, max_clock_error: Duration, events: [Event]) -> Li
   audit.violations()
 }
 
+// Judges what these desks did, all at one time. Each has a margin of 10ms, and its clock may be off
+// by 5ms.
+fn judge_deeds(
+  lines: [Line],
+  desks: [Department],
+  elapsed: Duration,
+  deeds: [(Size, Happening)],
+) -> List<Violation> {
+  show = Show { sheet: lines, nodes: configs(desks, 10ms, 1s), heartbeat: 1s }
+  events = deeds.map(((desk, what)) => Event { at: at(elapsed), machine: :desk(desk), what })
+  find_violations(show, 5ms, events)
+}
+
 // Judges one desk's part in a show whose one cue plays at 1s, and expires at 2s.
 fn offenses(elapsed: Duration, happenings: [Happening]) -> List<Offense> {
-  show = Show {
-    sheet: [Line { play_at: at(1s), deadline: at(2s), target: :both, instruction: "go" }],
-    nodes: [Config { department: :sound, margin: 10ms, retry: 1s }],
-    heartbeat: 1s,
-  }
-
-  events = happenings.map(what => Event { at: at(elapsed), machine: :desk(0), what })
-  find_violations(show, 5ms, events).map(violation => violation.offense)
+  judge_deeds([line(1s, 2s)], [:sound], elapsed, happenings.map(what => (0, what)))
+    .map(found => found.offense)
 }
 
 test "the audit notices each way of breaking a rule" {
@@ -58,12 +65,9 @@ test "each skip is held to the margin, and can't hide a firing" {
 }
 
 // Judges a show of two lighting cues, in which desk 0 is for lighting and desk 1 for sound.
-fn violations(happenings: [(Size, Happening)]) -> List<(Size, Int, Offense)> {
-  line = Line { play_at: at(0s), deadline: at(1s), target: :lighting, instruction: "go" }
-  nodes = Department.all.map(department => Config { department, margin: 0s, retry: 1s })
-  show = Show { sheet: [line, line], nodes, heartbeat: 1s }
-  events = happenings.map(((desk, what)) => Event { at: at(0s), machine: :desk(desk), what })
-  find_violations(show, 0s, events).map(found => (found.desk, found.number, found.offense))
+fn violations(deeds: [(Size, Happening)]) -> List<(Size, Int, Offense)> {
+  judge_deeds(List.filled(2, line(0s, 1s, :lighting)), [:lighting, :sound], 0s, deeds)
+    .map(found => (found.desk, found.number, found.offense))
 }
 
 test "each desk is judged on its own, by its department" {
@@ -102,10 +106,7 @@ test "a desk may wait for a cue up to its deadline, and no longer" {
 
 // Judges whether a lighting desk meddled with a show whose second cue expires at 1s.
 fn meddlings(target: Target, elapsed: Duration, what: Happening) -> List<Int> {
-  line = Line { play_at: at(0s), deadline: at(1s), target: :lighting, instruction: "go" }
-  nodes = [Config { department: :lighting, margin: 10ms, retry: 1s }]
-  show = Show { sheet: [line, Line { ..line, target }], nodes, heartbeat: 1s }
-  find_violations(show, 5ms, [Event { at: at(elapsed), machine: :desk(0), what }])
+  judge_deeds([line(0s, 1s, :lighting), line(0s, 1s, target)], [:lighting], elapsed, [(0, what)])
     .filter(found => found.offense is :not_its_own)
     .map(found => found.number)
 }
@@ -152,20 +153,14 @@ fn each_outage(trial: Trial) -> Outage? {
 }
 
 test "no show breaks a rule, whatever goes wrong" (trial: Trial, seed: u64) {
-  var lines = List<Line>(), now = at(0s)
+  var lines = List<Line>(), elapsed = 0s
   for i, (pause, lifetime, target) in trial.cues {
-    now += ms(pause)
-    lines.push(Line {
-      play_at: now,
-      deadline: now + ms(lifetime),
-      target,
-      instruction: "effect {i}",
-    })
+    elapsed += ms(pause)
+    lines.push(line(elapsed, elapsed + ms(lifetime), target, "effect {i}"))
   }
 
   margin = ms(trial.clock_error + trial.spare_margin)
-  nodes =
-    Department.all.map(department => Config { department, margin, retry: ms(trial.retry) + 1ms })
+  nodes = configs([:lighting, :sound], margin, ms(trial.retry) + 1ms)
   show = Show {
     sheet: lines,
     nodes,
@@ -187,7 +182,7 @@ test "no show breaks a rule, whatever goes wrong" (trial: Trial, seed: u64) {
   performance = cluster.perform(show, Dice(trouble, random.new(seed)))
   expect performance.audit.violations() == []
 
-  // The audit reads the history, while the user is shown the desks' logs, so they have to agree.
+  // The audit judges the events, while the user is shown the desks' logs, so they have to agree.
   for index, desk in performance.desks {
     events = performance.history.filter(event => event.machine == :desk(index))
     expect desk.played
@@ -200,7 +195,7 @@ test "no show breaks a rule, whatever goes wrong" (trial: Trial, seed: u64) {
 
 test "a long, rough show meets every outcome, and doubts on both sides, and breaks no rule" {
   var rng = random.new(1)
-  nodes = Department.all.map(department => Config { department, margin: 30ms, retry: 100ms })
+  nodes = configs([:lighting, :sound], 30ms, 100ms)
   show = Show {
     sheet: sheet.improvise(2000, edit rng),
     nodes,
@@ -232,7 +227,7 @@ test "a long, rough show meets every outcome, and doubts on both sides, and brea
 
 test "the audit finds the same in a show with bad clocks, whichever events are kept" (seed: u64) {
   var rng = random.new(seed)
-  nodes = Department.all.map(department => Config { department, margin: 0s, retry: 100ms })
+  nodes = configs([:lighting, :sound], 0s, 100ms)
   show = Show { sheet: sheet.improvise(20, edit rng), nodes, heartbeat: 200ms, standby: 1s }
   dice = Dice(Faults { loss: 60, crash: 30, max_delay: 1s, max_clock_error: 1s }, rng)
   events = cluster.perform(show, dice, :everything).history

@@ -1,12 +1,8 @@
-import ./helpers { at }
-
-fn line_at(elapsed: Duration) -> Line {
-  Line { play_at: at(elapsed), deadline: at(elapsed + 1s), target: :both, instruction: "go" }
-}
+import ./helpers { at, line }
 
 fn booth_saving_a_cue() -> Booth {
   var booth = Booth()
-  booth.begin_call([line_at(0s)], at(0s))
+  booth.begin_call([line(0s, 1s)], at(0s))
   booth
 }
 
@@ -34,7 +30,7 @@ test "a cue that was saved can be repaired after a restart, until it expires" {
 test "an expired cue is dropped from the next save, so that bulletins stay short" {
   var booth = booth_saving_a_cue()
   _ = booth.finish_write(at(0s))
-  booth.begin_call([line_at(1s)], at(1s))
+  booth.begin_call([line(1s, 2s)], at(1s))
   _ = booth.finish_write(at(1s))
   expect booth.saved.live.map(cue => cue.number) == [2]
 }
@@ -42,7 +38,7 @@ test "an expired cue is dropped from the next save, so that bulletins stay short
 test "a backlog is announced only once it's saved, and a crash leaves all of it or none" {
   has_landed = each(false, true)
   var booth = Booth()
-  booth.begin_call([line_at(0s), line_at(2s), line_at(2s)], at(2s))
+  booth.begin_call([line(0s, 1s), line(2s, 3s), line(2s, 3s)], at(2s))
   expect booth.heartbeat(at(2s))?.bulletin == protocol.Bulletin {}
   if has_landed {
     expect booth.finish_write(at(2s))?.cues.map(cue => cue.number) == [1, 2, 3]

@@ -1,20 +1,16 @@
-import ./helpers { at }
-
-fn line(target: protocol.Target, instruction: Str, deadline: Duration) -> Line {
-  Line { play_at: at(0s), deadline: at(deadline), target, instruction }
-}
+import ./helpers { at, line }
 
 // The second cue expires first.
 fn after_three_cues() -> Manager {
   var manager = Manager()
-  _ = manager.call([line(:lighting, "dim", 5s)])
-  _ = manager.call([line(:sound, "thunder", 2s), line(:both, "storm", 9s)])
+  _ = manager.call([line(0s, 5s, :lighting, "dim")])
+  _ = manager.call([line(0s, 2s, :sound, "thunder"), line(0s, 9s, :both, "storm")])
   manager
 }
 
 test "a broadcast has the next number, and lists the cues before it" {
   var manager = after_three_cues()
-  cues = manager.call([Line { ..line(:sound, "rain", 7s), play_at: at(1s) }])
+  cues = manager.call([line(1s, 7s, :sound, "rain")])
   update = manager.broadcast(cues, at(1s))
   expect update.cues
     == [Cue { number: 4, target: :sound, instruction: "rain", play_at: at(1s), deadline: at(7s) }]
@@ -38,5 +34,5 @@ test "the numbering goes on after every cue has expired" {
   var manager = after_three_cues()
   manager.forget_expired(at(1m))
   expect manager.heartbeat(at(1m)) == Update { sent_at: at(1m), bulletin: Bulletin { latest: 3 } }
-  expect manager.call([line(:both, "bows", 2m)])[0].number == 4
+  expect manager.call([line(0s, 2m, :both, "bows")])[0].number == 4
 }

@@ -1,14 +1,10 @@
 import random
 import ./faults { Dice, Faults, Percent }
-import ./helpers { at, cue, update }
-import ./node { Config }
+import ./helpers { at, configs, cue, line, update }
 import ./protocol { Department }
-import ./sheet { Line }
 
 fn show_for(departments: [Department]) -> Show {
-  line = Line { play_at: at(0s), deadline: at(1s), target: :both, instruction: "go" }
-  nodes = departments.map(department => Config { department, margin: 0s, retry: 1s })
-  Show { sheet: [line, line, line], nodes, heartbeat: 1s }
+  Show { sheet: List.filled(3, line(0s, 1s)), nodes: configs(departments, 0s, 1s), heartbeat: 1s }
 }
 
 test "the timeline names each kind of trouble, and who had it" {
@@ -112,20 +108,18 @@ test "the totals let a reader work out how many of its own cues each desk skippe
 // With every message lost, each cue that goes out has a `misses` line. The last cue's lifetime
 // keeps the losses going until all have been called.
 test "a call's line says that it wasn't sent just when nothing went out" (seed: u64) {
-  lines = List.filled_by(30, i => Line {
-    play_at: at(i / 2 * 100ms),
-    deadline: at(i / 2 * 100ms + if i == 29 { 1m } else { 50ms }),
-    target: :both,
-    instruction: "go",
+  lines = List.filled_by(30, i => {
+    from = i / 2 * 100ms
+    line(from, from + if i == 29 { 1m } else { 50ms })
   })
 
   show = Show { ..show_for([:sound]), sheet: lines, standby: each(0s, 200ms) }
   trouble = Faults { loss: 100, crash: 50, max_write: 20ms, max_downtime: 50ms }
   events = cluster.perform(show, Dice(trouble, random.new(seed))).history
   sent = events.flat_map(event => if event.what is :lost_cues(numbers) { numbers } else { [] })
-  printed = timeline(show, events).lines().filter(line => line.contains("calls cue"))
+  printed = timeline(show, events).lines().filter(row => row.contains("calls cue"))
   expect printed.size == lines.size
-  for i, line in printed {
-    expect line.ends_with(", but crashes before sending it") == not sent.has(i + 1)
+  for i, row in printed {
+    expect row.ends_with(", but crashes before sending it") == not sent.has(i + 1)
   }
 }
