@@ -123,6 +123,16 @@ test "a desk may only ask for its own cues, wait for them or skip them early" {
   expect meddlings(:sound, 0s, :logged(2, :passed)) == []
 }
 
+test "a desk that keeps meddling with a cue is reported once, but each extra firing is reported" {
+  ask: Happening = :asked([1, 2])
+  expect violations([(1, ask), (1, :waited_for(1)), (1, ask)])
+      .filter(found => found.2 != :unnoticed)
+    == [(1, 1, :not_its_own), (1, 2, :not_its_own)]
+
+  fire: Happening = :fired(cue(1, 2s))
+  expect offenses(1s, [fire, fire, fire, :logged(1, :fired)]) == [:twice, :twice]
+}
+
 // Times are whole milliseconds of a similar size, so that they often tie or overtake each other.
 data Trial {
   cues: List<(u8, u8, Target)>,  // The pause before each cue, its lifetime and its target.
