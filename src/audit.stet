@@ -1,10 +1,10 @@
 // Judges a performance by its cue sheet, one event at a time. It calls none of the nodes' rules.
-import ./cluster { Show }
 import ./history { Event }
 import ./journal { Outcome }
 import ./node { Config }
 import ./protocol { Cue, CueNumber }
 import ./sheet { Line }
+import ./show { Show }
 
 pub table Offense | description: Str {
   twice           | "fired twice"

@@ -1,8 +1,10 @@
 import random
+import ./cluster
 import ./faults { Dice, Faults, Outage, Percent }
 import ./helpers { at, configs, cue, line }
-import ./history { Happening, Machine }
+import ./history { Happening }
 import ./protocol { Department, Target }
+import ./show { Machine }
 
 fn find_violations(show: Show, max_clock_error: Duration, events: [Event]) -> List<Violation> {
   var audit = Audit(show, max_clock_error)

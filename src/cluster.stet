@@ -4,19 +4,12 @@ import ./audit { Audit }
 import ./booth { Booth }
 import ./desk { Desk }
 import ./faults { Dice, Outage }
-import ./history { Event, Happening, Keep, Machine, is_kept }
-import ./node { Config }
+import ./history { Event, Happening, Keep, is_kept }
 import ./protocol { Cue, CueNumber, Request, Update }
 import ./rules { is_own, is_right_entry, is_right_request, is_unplugged, keeps_rules }
-import ./sheet { Line, Span, curtain_up }
+import ./sheet { Line, curtain_up }
+import ./show { Machine, Show }
 import ./truth { is_true_update }
-
-pub data Show {
-  sheet: List<Line>,
-  nodes: List<Config>,
-  heartbeat: Duration,
-  standby: Span = 0s,  // How long before its time each cue is due to be called.
-} where heartbeat > 0s
 
 pub data Performance {
   events: ProofOnly<List<Event>>,  // All that happened.
@@ -169,7 +162,7 @@ fn Cluster.open(show: Show, take dice: Dice, keep: Keep = :everything) -> Cluste
   clock_offsets = show.nodes.map(_ => dice.clock_offset())
   var cluster = Cluster {
     show,
-    last_deadline: show.sheet.map(line => line.deadline).max() else curtain_up(),
+    last_deadline: show.last_deadline(),
     audit: Audit(show, dice.faults.max_clock_error),
     dice,
     agenda: Agenda(curtain_up()),

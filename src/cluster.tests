@@ -2,6 +2,7 @@ import random
 import ./faults { Faults }
 import ./helpers { at, configs, cue, expect_rate, expect_spread, line, update }
 import ./journal { Outcome }
+import ./node { Config }
 
 fn show_of(lines: [Line], margin: node.Margin = 0s) -> Show {
   Show { sheet: lines, nodes: configs([:lighting, :sound], margin, 50ms), heartbeat: 100ms }

@@ -1,7 +1,7 @@
 // What goes wrong in the simulated theater, and the dice that decide when.
 import random
-import ./history { Machine }
 import ./sheet { Span }
+import ./show { Machine }
 
 pub type Percent = Int where 0 <= it <= 100
 

@@ -1,9 +1,7 @@
 // What happened in a show, as an onlooker with the manager's clock would see it.
 import ./journal { Outcome }
 import ./protocol { Cue, CueNumber }
-
-// A desk is known by its position in the cluster.
-pub type Machine = booth | desk(Size)
+import ./show { Machine }
 
 pub data Event { at: Moment, machine: Machine, what: Happening }
 

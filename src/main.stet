@@ -4,12 +4,13 @@ import io
 import random
 import system
 import ./audit { Audit }
-import ./cluster { Show }
+import ./cluster
 import ./faults { Dice, Faults, Percent }
 import ./history { Keep }
 import ./node { Config }
 import ./report
 import ./sheet { Line, Span }
+import ./show { Show }
 import ./unplug { Unplug }
 
 const default_cue_count = 12

@@ -1,29 +1,12 @@
 // Describes a performance to the user.
 import unicode
 import ./audit { Violation }
-import ./cluster { Show }
 import ./desk { Desk }
-import ./history { Event, Happening, Machine }
+import ./history { Event, Happening }
 import ./journal { Outcome }
 import ./protocol { CueNumber, is_for }
 import ./sheet { curtain_up }
-
-const booth_name = "manager"
-
-// A desk's name counts the desks of its own department, as in "sound-2".
-fn desk_names(show: Show) -> List<Text> {
-  var counts = Map<Text, Int>()
-  show.nodes.map(config => {
-    department = config.department.name
-    counts.increment(department)
-    "{department}-{counts[department]}"
-  })
-}
-
-pub fn machine_named(show: Show, name: Str) -> Machine? {
-  if name == booth_name { return :booth }
-  :desk(try desk_names(show).find_where(each => each == name))
-}
+import ./show { Show, booth_name }
 
 table label(outcome: Outcome) -> Str {
   :fired           => "fired"
@@ -36,7 +19,7 @@ table label(outcome: Outcome) -> Str {
 // The desks' saved logs, side by side.
 pub fn logs(show: Show, desks: [Desk]) -> Text {
   heading: List<Text> = ["cue", "instruction"]
-  var rows: List<List<Text>> = [heading + desk_names(show)]
+  var rows: List<List<Text>> = [heading + show.desk_names()]
   for index, line in show.sheet {
     var row: List<Text> = ["{index + 1}", line.instruction]
     for each in desks {
@@ -58,7 +41,7 @@ fn outcome_counts(show: Show, desks: [Desk]) -> Text {
   for outcome in Outcome.all { heading.push(label(outcome)) }
 
   var rows: List<List<Text>> = [heading]
-  for index, name in desk_names(show) {
+  for index, name in show.desk_names() {
     log = desks[index].journal.outcomes
     var row: List<Text> = [name, "{desks[index].crashes}"]
     for outcome in Outcome.all { row.push("{log.count(entry => entry == outcome)}") }
@@ -76,7 +59,7 @@ fn outcome_counts(show: Show, desks: [Desk]) -> Text {
 // show nothing.
 fn skips_by_department(show: Show, desks: [Desk]) -> Text {
   var lines = ""
-  for index, name in desk_names(show) {
+  for index, name in show.desk_names() {
     department = show.nodes[index].department
     var own = 0, others = 0
     for i, outcome in desks[index].journal.outcomes {
@@ -97,14 +80,14 @@ pub fn verdict(show: Show, violations: [Violation]) -> Text {
     return "Audit passed: every cue is logged, and none fired twice, late or out of order.\n"
   }
 
-  names = desk_names(show)
+  names = show.desk_names()
   lines =
     violations.map(each => "  {names[each.desk]}: cue {each.number} {each.offense.description}\n")
   "Audit FAILED:\n{lines.join("")}"
 }
 
 pub fn timeline(show: Show, events: [Event]) -> Text {
-  names = desk_names(show)
+  names = show.desk_names()
   var rows: List<List<Text>> = [["time", "node", "event"]]
   for event in events {
     description = describe(show, event.what) else continue

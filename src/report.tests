@@ -1,4 +1,5 @@
 import random
+import ./cluster
 import ./faults { Dice, Faults, Percent }
 import ./helpers { at, configs, cue, line, update }
 import ./protocol { Department }

@@ -1,12 +1,12 @@
 // The rules that every event of a show is proved to keep, judged by the cue sheet and the manager's
 // clock. The audit checks them again as the program runs, and shares no code with these.
-import ./cluster { Show }
 import ./faults { Outage }
-import ./history { Event, Machine }
+import ./history { Event }
 import ./journal { Outcome }
 import ./node { Config }
 import ./protocol { Cue }
 import ./sheet { Line }
+import ./show { Machine, Show }
 
 // `clock_error` is the most that a desk's clock is really off.
 pub spec fn keeps_rules(event: Event, show: Show, clock_error: Duration) -> Bool {

@@ -1,8 +1,7 @@
 // The value of --unplug, which names a node and a stretch of time, as in "sound-1:1.5s-3.5s".
-import ./cluster { Show }
 import ./faults { Outage }
-import ./report
 import ./sheet { Span, curtain_up }
+import ./show { Show }
 
 pub data Unplug { node: Text, from: Span, to: Span }
 
@@ -30,7 +29,7 @@ pub table Problem | message: Str {
 pub spec fn is_as_asked(option: Unplug?, pulled: Outage?, show: Show) -> Bool {
   asked = option else return pulled is none
   pulled is some(outage)
-    and report.machine_named(show, asked.node) == outage.machine
+    and show.machine_named(asked.node) == outage.machine
     and outage.from - curtain_up() == asked.from
     and outage.to - curtain_up() == asked.to
 }
@@ -38,7 +37,7 @@ pub spec fn is_as_asked(option: Unplug?, pulled: Outage?, show: Show) -> Bool {
 pub fn Unplug.outage(self, show: Show) -> Outage {
   claim if succeeds { is_as_asked(self, result, show) }
 
-  machine = report.machine_named(show, @node) else fail Problem.no_such_node
+  machine = show.machine_named(@node) else fail Problem.no_such_node
   if @to <= @from { fail Problem.no_stretch }
   Outage { machine, from: curtain_up() + @from, to: curtain_up() + @to }
 }

@@ -1,12 +1,13 @@
 // The options' defaults, what they set, and how --help describes them.
 import random
 import server/scenarios { CommandResult, run_command }
-import ../cluster { Show }
+import ../cluster
 import ../faults { Dice, Faults }
 import ../main { with_tool }
 import ../node { Config }
 import ../report
 import ../sheet { Span }
+import ../show { Show }
 
 // Returns the timeline of a show that's set up without the command's help.
 fn direct_run(
