@@ -1,5 +1,5 @@
 // Judges a performance by its cue sheet, one event at a time. It calls none of the nodes' rules.
-import ./history { Event }
+import ./event { Event }
 import ./journal { Outcome }
 import ./node { Config }
 import ./protocol { Cue, CueNumber }

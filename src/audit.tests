@@ -1,9 +1,10 @@
 import random
 import ./cluster
+import ./event { Happening }
 import ./faults { Dice, Faults, Outage, Percent }
 import ./helpers { at, configs, cue, line }
-import ./history { Happening }
 import ./protocol { Department, Target }
+import ./recording { Keep }
 import ./show { Machine }
 
 fn find_violations(show: Show, max_clock_error: Duration, events: [Event]) -> List<Violation> {
@@ -192,11 +193,11 @@ test "no show breaks a rule, whatever goes wrong" (trial: Trial, seed: u64) {
   }
 
   performance = cluster.perform(show, Dice(trouble, random.new(seed)))
-  expect performance.audit.violations() == []
+  expect performance.recording.audit.violations() == []
 
   // The audit judges the events, while the user is shown the desks' logs, so they have to agree.
   for index, desk in performance.desks {
-    events = performance.history.filter(event => event.machine == :desk(index))
+    events = performance.recording.kept.filter(event => event.machine == :desk(index))
     expect desk.played
       == events.filter_map(event => if event.what is :fired(fired) { fired.number } else { none })
     expect desk.journal.outcomes
@@ -226,7 +227,7 @@ test "a long, rough show meets every outcome, and doubts on both sides, and brea
   }
 
   performance = cluster.perform(show, Dice(trouble, rng))
-  expect performance.audit.violations() == []
+  expect performance.recording.audit.violations() == []
 
   for desk in performance.desks {
     outcomes = desk.journal.outcomes
@@ -242,12 +243,12 @@ test "the audit finds the same in a show with bad clocks, whichever events are k
   nodes = configs([:lighting, :sound], 0s, 100ms)
   show = Show { sheet: sheet.improvise(20, edit rng), nodes, heartbeat: 200ms, standby: 1s }
   dice = Dice(Faults { loss: 60, crash: 30, max_delay: 1s, max_clock_error: 1s }, rng)
-  events = cluster.perform(show, dice, :everything).history
+  events = cluster.perform(show, dice, :everything).recording.kept
 
-  keep = each(history.Keep.all)
+  keep = each(Keep.all)
   performance = cluster.perform(show, dice, keep)
-  expect performance.audit.violations() == find_violations(show, 1s, events)
-  expect performance.history == match keep {
+  expect performance.recording.audit.violations() == find_violations(show, 1s, events)
+  expect performance.recording.kept == match keep {
     :nothing => []
     :timeline => events.filter(event => event.what is not :waited_for(_))
     :everything => events

@@ -1,22 +1,17 @@
 // Runs a booth and its desks through a show, on a simulated network.
 import ./agenda { Agenda }
-import ./audit { Audit }
 import ./booth { Booth }
 import ./desk { Desk }
+import ./event { Event, Happening }
 import ./faults { Dice, Outage }
-import ./history { Event, Happening, Keep, is_kept }
 import ./protocol { Cue, CueNumber, Request, Update }
+import ./recording { Keep, Recording }
 import ./rules { is_own, is_right_entry, is_right_request, is_unplugged, keeps_rules }
 import ./sheet { Line, curtain_up }
 import ./show { Machine, Show }
 import ./truth { is_true_update }
 
-pub data Performance {
-  events: ProofOnly<List<Event>>,  // All that happened.
-  history: List<Event>,            // Those that were to be kept.
-  audit: Audit,
-  desks: List<Desk>,
-}
+pub data Performance { recording: Recording, desks: List<Desk> }
 
 type Task =
   | heartbeat
@@ -38,17 +33,11 @@ type Cluster {
   desks: List<Desk>,
   clock_offsets: List<Duration>,
   timers: Map<Machine, Int> = Map(),  // Only a machine's latest timer goes off.
-  events: ProofOnly<List<Event>> = proof_only([]),
-  keep: Keep,
-  history: List<Event> = [],
-  audit: Audit,
+  recording: Recording,
 }
-  // Whichever events are kept, the audit has judged them all.
-  claim @audit.judged == @events
-  claim @history == @events.filter(event => is_kept(event.what, @keep))
-  claim @audit.show == @show and @audit.max_clock_error == @dice.faults.max_clock_error
-
-  claim every event in @events { keeps_rules(event, @show, @dice.faults.max_clock_error) }
+  claim @recording.audit.show == @show
+    and @recording.audit.max_clock_error == @dice.faults.max_clock_error
+  claim every event in @recording.events { keeps_rules(event, @show, @dice.faults.max_clock_error) }
 
   // This is why that holds: no machine or message has anything that isn't true to the sheet.
   claim @booth.follows(@show.sheet, @show.standby, @agenda.now)
@@ -133,11 +122,13 @@ spec fn Cluster.attends_to(self, machine: Machine, earlier: Cluster) -> Bool {
 }
 
 pub fn perform(show: Show, take dice: Dice, keep: Keep = :everything) -> Performance {
-  claim every event in result.events { keeps_rules(event, show, (old dice).faults.max_clock_error) }
-  claim result.history == result.events.filter(event => is_kept(event.what, keep))
-  claim result.audit.judged == result.events
-    and result.audit.show == show
-    and result.audit.max_clock_error == (old dice).faults.max_clock_error
+  claim every event in result.recording.events {
+    keeps_rules(event, show, (old dice).faults.max_clock_error)
+  }
+
+  claim result.recording.keep == keep
+    and result.recording.audit.show == show
+    and result.recording.audit.max_clock_error == (old dice).faults.max_clock_error
 
   var cluster = Cluster.open(show, dice, keep)
   while cluster.agenda.advance() is some(task) {
@@ -149,26 +140,25 @@ pub fn perform(show: Show, take dice: Dice, keep: Keep = :everything) -> Perform
     cluster.handle(task)
   }
 
-  Performance {
-    events: cluster.events,
-    history: cluster.history,
-    audit: cluster.audit,
-    desks: cluster.desks,
-  }
+  Performance { recording: cluster.recording, desks: cluster.desks }
 }
 
 // The clocks and the crashes are drawn first, so that they don't depend on the standby.
 fn Cluster.open(show: Show, take dice: Dice, keep: Keep = :everything) -> Cluster {
+  claim result.show == show
+    and result.dice.faults == (old dice).faults
+    and result.recording.keep == keep
+  claim every i in 0..result.desks.size { result.will_wake(i) and result.awaits_own(i) }
+
   clock_offsets = show.nodes.map(_ => dice.clock_offset())
   var cluster = Cluster {
     show,
     last_deadline: show.last_deadline(),
-    audit: Audit(show, dice.faults.max_clock_error),
+    recording: Recording(show, dice.faults.max_clock_error, keep),
     dice,
     agenda: Agenda(curtain_up()),
     desks: show.nodes.map(config => Desk(config)),
     clock_offsets,
-    keep,
   }
 
   cluster.plan_outage()
@@ -452,8 +442,5 @@ fn Cluster.note(edit self, machine: Machine, take what: Happening) {
     @dice.faults.max_clock_error,
   )
 
-  event = Event { at: @agenda.now, machine, what }
-  @events = proof_only(@events + [event])
-  @audit.judge(event)
-  if is_kept(event.what, @keep) { @history.push(event) }
+  @recording.add(Event { at: @agenda.now, machine, what })
 }

@@ -19,7 +19,7 @@ fn storm(lifetime: Duration) -> Show {
 fn dice_for(trouble: Faults, seed: u64 = 1) -> Dice { Dice(trouble, random.new(seed)) }
 
 fn events_of(show: Show, trouble: Faults = Faults {}, seed: u64 = 1) -> List<Event> {
-  perform(show, dice_for(trouble, seed)).history
+  perform(show, dice_for(trouble, seed)).recording.kept
 }
 
 fn logs(show: Show, trouble: Faults = Faults {}, seed: u64 = 1) -> List<List<Outcome>> {
@@ -32,8 +32,9 @@ fn times_of(events: [Event], machine: Machine, is_wanted: fn(Happening) -> Bool)
 
 test "in a perfect world, each cue fires as it's called" {
   performance = perform(storm(1s), dice_for(Faults {}))
-  firings =
-    performance.history.filter(event => event.what is :fired(_) and event.machine == :desk(0))
+  firings = performance.recording.kept.filter(
+    event => event.what is :fired(_) and event.machine == :desk(0)
+  )
   expect firings.map(event => event.at) == [at(1s), at(2s)]
   expect performance.desks.map(each => each.played) == [[1, 3], [2, 3]]
 }
@@ -167,8 +168,7 @@ fn idle_cluster(show: Show, trouble: Faults = Faults {}) -> Cluster {
     agenda: Agenda(at(0s)),
     desks: show.nodes.map(config => Desk(config)),
     clock_offsets: show.nodes.map(_ => 0s),
-    keep: :everything,
-    audit: Audit(show, trouble.max_clock_error),
+    recording: Recording(show, trouble.max_clock_error, :everything),
   }
 }
 
@@ -201,7 +201,7 @@ test "a desk is woken just when it asks, for each retry and then for the skip" {
   var cluster = cluster_with_a_gap(show)
   cluster.play_out()
 
-  deeds = cluster.history.filter(event => event.what is not :waited_for(_))
+  deeds = cluster.recording.kept.filter(event => event.what is not :waited_for(_))
   expect deeds.map(event => (event.at, event.what)) == [
     (at(0s), :asked([1])),
     (at(50ms), :asked([1])),
@@ -213,10 +213,11 @@ test "a desk is woken just when it asks, for each retry and then for the skip" {
 test "a wait is on record, whatever ends it" {
   show = one_short_cue()
   var cluster = cluster_with_a_gap(show)
-  cluster.history.clear()
+  earlier = cluster.recording.kept.size
   repair = update([cue(1, 120ms)], carrying: [1])
   cluster.handle(each(Task.update_arrives(0, repair), :resume(:desk(0), 1), :crash(:desk(0))))
-  expect cluster.history[0] == Event { at: at(0s), machine: :desk(0), what: :waited_for(1) }
+  expect cluster.recording.kept[earlier]
+    == Event { at: at(0s), machine: :desk(0), what: :waited_for(1) }
 }
 
 test "a standby is on record as one wait, however many heartbeats it lasts for" {
@@ -232,8 +233,8 @@ test "a desk on standby learns of a lost cue from a heartbeat, and gets it befor
   cluster.handle(:update_arrives(0, cluster.booth.saved.heartbeat(at(0s))))
   cluster.play_out()
 
-  expect times_of(cluster.history, :desk(0), what => what is :asked(_)) == [at(0s)]
-  expect times_of(cluster.history, :desk(0), what => what is :fired(_)) == [at(1m), at(1m)]
+  expect times_of(cluster.recording.kept, :desk(0), what => what is :asked(_)) == [at(0s)]
+  expect times_of(cluster.recording.kept, :desk(0), what => what is :fired(_)) == [at(1m), at(1m)]
 }
 
 test "heartbeats come at the show's interval" {
@@ -249,7 +250,7 @@ test "a repair goes to the desk that asked, and is on record" {
   show = one_short_cue()
   var cluster = primed_cluster(show)
   cluster.handle(:request_arrives(1, Request { missing: [1] }, at(0s)))
-  expect cluster.history == [Event { at: at(0s), machine: :booth, what: :resent([1]) }]
+  expect cluster.recording.kept == [Event { at: at(0s), machine: :booth, what: :resent([1]) }]
   expect cluster.agenda.advance() == :update_arrives(1, update([cue(1, 120ms)], carrying: [1]))
   expect cluster.agenda.advance() is none
 }
@@ -274,7 +275,7 @@ test "one request repairs all of a desk's gaps, whichever desk it is" {
   cluster.handle(:update_arrives(index, cluster.booth.saved.heartbeat(at(0s))))
   cluster.play_out()
 
-  expect times_of(cluster.history, :desk(index), what => what is :asked(_)) == [at(0s)]
+  expect times_of(cluster.recording.kept, :desk(index), what => what is :asked(_)) == [at(0s)]
   expect cluster.desks[index].played == [1, 2, 3]
 }
 
@@ -440,7 +441,9 @@ test "a manager that's down at a cue's time calls it when it's back, with the sa
   cluster.play_out()
 
   expect cluster.agenda.now > at(120ms)
-  expect cluster.history.filter(event => event.at == cluster.agenda.now).map(event => event.what)
+  expect cluster.recording.kept
+      .filter(event => event.at == cluster.agenda.now)
+      .map(event => event.what)
     == [
       :restarted,
       :called(cue(1, 120ms), is_sent: true),
@@ -600,7 +603,7 @@ test "an unplugged manager answers a request that was on its way, and later ones
   cluster.agenda.add(70ms, :update_arrives(0, update([cue(1, 120ms)])))
   cluster.play_out()
 
-  deeds = cluster.history.filter(event => event.what is not :waited_for(_))
+  deeds = cluster.recording.kept.filter(event => event.what is not :waited_for(_))
   expect deeds.map(event => (event.at, event.machine, event.what)) == [
     (at(20ms), :booth, :resent([1])),
     (at(20ms), :desk(0), :lost_cues([1])),

@@ -6,8 +6,8 @@ import system
 import ./audit { Audit }
 import ./cluster
 import ./faults { Dice, Faults, Percent }
-import ./history { Keep }
 import ./node { Config }
+import ./recording { Keep }
 import ./report
 import ./sheet { Line, Span }
 import ./show { Show }
@@ -122,7 +122,7 @@ fn main() -> u8 {
     any cluster.perform(show, dice, _) returned performance {
       finished.show == show
         and finished.max_clock_error == dice.faults.max_clock_error
-        and finished.judged == performance.events
+        and finished.judged == performance.recording.events
     }
   }
 
@@ -175,10 +175,13 @@ fn main() -> u8 {
 
   keep: Keep = if options.timeline { :timeline } else { :nothing }
   performance = cluster.perform(show, Dice(trouble, rng), keep)
-  violations = performance.audit.violations()
+  violations = performance.recording.audit.violations()
 
   var sections = List<Text>()
-  if options.timeline { sections.push(report.timeline(show, performance.history)) }
+  if options.timeline {
+    sections.push(report.timeline(show, performance.recording.kept))
+  }
+
   if not options.summary { sections.push(report.logs(show, performance.desks)) }
   sections.push(report.totals(show, performance.desks))
   sections.push(report.verdict(show, violations))

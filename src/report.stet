@@ -2,7 +2,7 @@
 import unicode
 import ./audit { Violation }
 import ./desk { Desk }
-import ./history { Event, Happening }
+import ./event { Event, Happening }
 import ./journal { Outcome }
 import ./protocol { CueNumber, is_for }
 import ./sheet { curtain_up }

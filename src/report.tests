@@ -92,7 +92,7 @@ test "the totals let a reader work out how many of its own cues each desk skippe
     ("sound-1", "lighting"),
   ] {
     var own = 0, others = 0
-    for event in performance.history {
+    for event in performance.recording.kept {
       :logged(number, :skipped_late | :skipped_missing) = event.what else continue
       if event.machine != :desk(index) { continue }
       if show.sheet[number - 1].target.name == other { others += 1 } else { own += 1 }
@@ -116,7 +116,7 @@ test "a call's line says that it wasn't sent just when nothing went out" (seed: 
 
   show = Show { ..show_for([:sound]), sheet: lines, standby: each(0s, 200ms) }
   trouble = Faults { loss: 100, crash: 50, max_write: 20ms, max_downtime: 50ms }
-  events = cluster.perform(show, Dice(trouble, random.new(seed))).history
+  events = cluster.perform(show, Dice(trouble, random.new(seed))).recording.kept
   sent = events.flat_map(event => if event.what is :lost_cues(numbers) { numbers } else { [] })
   printed = timeline(show, events).lines().filter(row => row.contains("calls cue"))
   expect printed.size == lines.size

@@ -1,7 +1,7 @@
 // The rules that every event of a show is proved to keep, judged by the cue sheet and the manager's
 // clock. The audit checks them again as the program runs, and shares no code with these.
 import ./faults { Outage }
-import ./history { Event }
+import ./event { Event }
 import ./journal { Outcome }
 import ./node { Config }
 import ./protocol { Cue }

@@ -19,7 +19,7 @@ fn direct_run(
 ) -> Text {
   var rng = random.new(seed)
   show = Show { sheet: sheet.improvise(cue_count, edit rng), nodes, heartbeat }
-  report.timeline(show, cluster.perform(show, Dice(trouble, rng)).history)
+  report.timeline(show, cluster.perform(show, Dice(trouble, rng)).recording.kept)
 }
 
 fn configs(lighting: Size, sound: Size, margin: Span, retry: Span) -> List<Config> {

@@ -19,13 +19,3 @@ pub type Happening =
   | restarted
   | unplugged
   | plugged_in
-
-// Which events are kept once the audit has judged them. A desk can ask and wait for as long as the
-// show lasts, so any that are kept can fill memory.
-pub type Keep = nothing | timeline | everything
-
-pub table is_kept(what: Happening, keep: Keep) -> Bool {
-  _              | :nothing  => false
-  :waited_for(_) | :timeline => false
-  _              | _         => true
-}
