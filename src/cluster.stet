@@ -249,10 +249,16 @@ fn Cluster.crash(edit self, machine: Machine) {
   claim @attends_to(machine, old self)
 
   // The machine never gets to act on a write that lands as it crashes.
-  if @dice.write_survives_crash() { @finish_write(machine, is_crashing: true) }
+  does_write_land = @dice.write_survives_crash()
   match machine {
-    :booth => @booth.crash()
-    :desk(index) => @desks[index].crash()
+    :booth => {
+      if does_write_land { @finish_call(is_sent: false) }
+      @booth.crash()
+    }
+    :desk(index) => {
+      if does_write_land { @finish_desk_write(index) }
+      @desks[index].crash()
+    }
   }
 
   @timers.increment(machine)
@@ -278,26 +284,31 @@ fn Cluster.restart(edit self, machine: Machine) {
 fn Cluster.resume(edit self, machine: Machine) {
   claim @attends_to(machine, old self)
 
-  @finish_write(machine, is_crashing: false)
   match machine {
-    :booth => @run_booth()
-    :desk(index) => @run_desk(index)
+    :booth => {
+      @finish_call(is_sent: true)
+      @run_booth()
+    }
+    :desk(index) => {
+      @finish_desk_write(index)
+      @run_desk(index)
+    }
   }
 }
 
-fn Cluster.finish_write(edit self, machine: Machine, is_crashing: Bool) {
-  match machine {
-    :booth => if @booth.finish_write(@agenda.now) is some(update) {
-      for cue in update.cues { @note(machine, :called(cue, is_sent: not is_crashing)) }
-      @plan_gos(update.cues)
-      if not is_crashing { @broadcast(update) }
-    }
-    :desk(index) => {
-      first = @desks[index].journal.next_number()
-      if @desks[index].finish_write() is some(:outcomes(outcomes)) {
-        for i, outcome in outcomes { @note(machine, :logged(first + i, outcome)) }
-      }
-    }
+// Lets the booth's save land, if it has one. Its cues count as called even if they aren't sent.
+fn Cluster.finish_call(edit self, is_sent: Bool) {
+  update = @booth.finish_write(@agenda.now) else return
+  for cue in update.cues { @note(:booth, :called(cue, is_sent)) }
+  @plan_gos(update.cues)
+  if is_sent { @broadcast(update) }
+}
+
+// Lets a desk's save land, if it has one.
+fn Cluster.finish_desk_write(edit self, index: Size) {
+  first = @desks[index].journal.next_number()
+  if @desks[index].finish_write() is some(:outcomes(outcomes)) {
+    for i, outcome in outcomes { @note(:desk(index), :logged(first + i, outcome)) }
   }
 }
 
