@@ -364,23 +364,36 @@ fn Cluster.run_desk(edit self, index: Size) {
   }
 }
 
-// A real booth would send heartbeats for ever. These stop once they have nothing left to tell,
-// which is what ends the simulation.
 fn Cluster.send_heartbeat(edit self) {
   if @booth.heartbeat(@agenda.now) is some(update) { @broadcast(update) }
+  if not @is_ending() { @agenda.add(@until_next_heartbeat(), :heartbeat) }
+}
 
-  cue_count = @show.sheet.size
-  all_have_logged = @desks.all(each => each.journal.outcomes.size == cue_count)
-  all_are_up = @booth.is_up() and @desks.all(each => each.is_up())
-  is_last_word = @is_calm() and all_are_up and @booth.saved.latest == cue_count
-  if all_have_logged { return }
-  if not is_last_word { return @agenda.add(@show.heartbeat, :heartbeat) }
+// A real booth would send heartbeats for ever. These stop once they have nothing left to tell,
+// which is what ends the simulation.
+fn Cluster.is_ending(self) -> Bool {
+  all_have_logged = @desks.all(each => each.journal.outcomes.size == @show.sheet.size)
+  all_have_logged or (@is_last_word() and @outage_now() is none)
+}
 
-  // Every desk will hear this one unless it's cut off. Then the next heartbeat that's any use is
-  // the first one after the outage, which may be a year away.
-  outage = @outage_now() else return
-  beats = (outage.to - @agenda.now).micros().ceil_div(@show.heartbeat.micros())
-  @agenda.add(@show.heartbeat * beats, :heartbeat)
+// Whether a heartbeat that's sent now tells of every cue, and only a pulled cable can keep it from
+// a desk.
+fn Cluster.is_last_word(self) -> Bool {
+  @is_calm()
+    and @booth.saved.latest == @show.sheet.size
+    and @booth.is_up()
+    and @desks.all(each => each.is_up())
+}
+
+// If a cable has cut off the last word, the next heartbeat that's any use is the first one after
+// the outage, which may be a year away.
+fn Cluster.until_next_heartbeat(self) -> Duration {
+  if @outage_now() is some(outage) and @is_last_word() {
+    beats = (outage.to - @agenda.now).micros().ceil_div(@show.heartbeat.micros())
+    return @show.heartbeat * beats
+  }
+
+  @show.heartbeat
 }
 
 fn Cluster.repair(edit self, index: Size, request: Request) {
