@@ -1,6 +1,6 @@
 // Runs a booth and its desks through a show, on a simulated network. This file has their state
 // and the loop that hands out tasks, and the parts carry those out.
-part cluster/crashes, cluster/network
+part cluster/crashes, cluster/desks, cluster/heartbeats, cluster/network, cluster/schedule
 
 import ./agenda { Agenda }
 import ./booth { Booth }
@@ -76,37 +76,6 @@ type Cluster {
 
 spec fn is_true_task(task: Task, show: Show, now: Moment) -> Bool {
   if task is :update_arrives(_, update) { is_true_update(update, show.sheet, now) }
-}
-
-// Returns the deadline of the cue that a desk is waiting for, if its clock is good enough to keep
-// it.
-spec fn Cluster.awaited_deadline(self, index: Int) -> Moment? {
-  each = try @desks.get(index)
-  if each.config.margin < @dice.faults.max_clock_error { return none }
-  @show.sheet.get((try each.awaited_cue()) - 1)?.deadline
-}
-
-// A desk that's waiting has a timer that will go off by the deadline.
-spec fn Cluster.will_wake(self, index: Size) -> Bool {
-  if @awaited_deadline(index) is some(deadline) {
-    @timers.get(:desk(index)) is some(timer)
-      and @agenda.is_due_by(:resume(:desk(index), timer), deadline)
-  }
-}
-
-// A desk that's waiting at all is waiting for a cue of its own, however bad its clock is.
-spec fn Cluster.awaits_own(self, index: Size) -> Bool {
-  if @desks.get(index) is some(each) and each.awaited_cue() is some(number) {
-    @show.sheet.get(number - 1) is some(line) and is_own(line, each.config)
-  }
-}
-
-// This machine is only left with a proper wait, and no other desk's has been spoiled.
-spec fn Cluster.attends_to(self, machine: Machine, earlier: Cluster) -> Bool {
-  every i in 0..@desks.size {
-    (if machine == :desk(i) or earlier.will_wake(i) { @will_wake(i) })
-      and if machine == :desk(i) or earlier.awaits_own(i) { @awaits_own(i) }
-  }
 }
 
 pub fn perform(show: Show, take dice: Dice, keep: Keep = :everything) -> Performance {
@@ -199,15 +168,6 @@ fn Cluster.handle(edit self, task: Task) {
   }
 }
 
-// Whether a message leaves a desk waiting just as it was: it has no cue, names no new one, and
-// comes too soon to show that the awaited cue's time has come, or any later cue's.
-fn Cluster.changes_nothing(self, to: Size, update: Update) -> Bool {
-  number = @desks[to].awaited_cue() else return false
-  update.cues.is_empty()
-    and update.bulletin.latest <= @desks[to].heard_of()
-    and @agenda.now < @show.sheet[number - 1].play_at
-}
-
 fn Cluster.resume(edit self, machine: Machine) {
   claim @attends_to(machine, old self)
 
@@ -221,112 +181,6 @@ fn Cluster.resume(edit self, machine: Machine) {
       @run_desk(index)
     }
   }
-}
-
-// Lets the booth's save land, if it has one. Its cues count as called even if they aren't sent.
-fn Cluster.finish_call(edit self, is_sent: Bool) {
-  update = @booth.finish_write(@agenda.now) else return
-  for cue in update.cues { @note(:booth, :called(cue, is_sent)) }
-  @plan_gos(update.cues)
-  if is_sent { @broadcast(update) }
-}
-
-// Lets a desk's save land, if it has one.
-fn Cluster.finish_desk_write(edit self, index: Size) {
-  first = @desks[index].journal.next_number()
-  if @desks[index].finish_write() is some(:outcomes(outcomes)) {
-    for i, outcome in outcomes { @note(:desk(index), :logged(first + i, outcome)) }
-  }
-}
-
-// Calls all the cues that are due, or waits until the next one is.
-fn Cluster.run_booth(edit self) {
-  uncalled = @show.sheet[@booth.saved.latest..]
-  next = uncalled.first() else return
-  if @until_due(next) > 0s { return @set_timer(:booth, @until_due(next)) }
-  due_count = uncalled.find_where(line => @until_due(line) > 0s) else uncalled.size
-  @booth.begin_call(uncalled[..due_count], @agenda.now)
-  @set_timer(:booth, @dice.write_time())
-}
-
-fn Cluster.until_due(self, line: Line) -> Duration { line.play_at - @agenda.now - @show.standby }
-
-// Cues that share a time are due together, so they're always in one save and get one GO. That save
-// has their times, so a GO that's still to come outlasts a crash.
-fn Cluster.plan_gos(edit self, saved: [Cue]) {
-  for together in saved.chunks_by(cue => cue.play_at) {
-    wait = together[0].play_at - @agenda.now
-    if wait > 0s { @agenda.add(wait, :go(together.map(cue => cue.number))) }
-  }
-}
-
-// A booth that's down gives no GO, then or later.
-fn Cluster.give_go(edit self, numbers: List<CueNumber>) {
-  update = @booth.heartbeat(@agenda.now) else return
-  @note(:booth, :gave_go(numbers))
-  @broadcast(update)
-}
-
-// Carries out a desk's actions until it has to wait.
-fn Cluster.run_desk(edit self, index: Size) {
-  claim @attends_to(:desk(index), old self)
-
-  machine: Machine = :desk(index)
-  while @desks[index].step(@agenda.now + @clock_offsets[index]) is some(action) {
-    invariant every i in 0..@desks.size {
-      if i != index and (old self).will_wake(i) { @will_wake(i) }
-    }
-
-    invariant every i in 0..@desks.size {
-      if i != index and (old self).awaits_own(i) { @awaits_own(i) }
-    }
-
-    match action {
-      :fire(cue) => @note(machine, :fired(cue))
-      :ask(request) => @send_request(index, request)
-      :save(_) => return @set_timer(machine, @dice.write_time())
-      :wait(pause) => return @set_timer(machine, pause)
-      :listen => return
-    }
-  }
-}
-
-fn Cluster.send_heartbeat(edit self) {
-  if @booth.heartbeat(@agenda.now) is some(update) { @broadcast(update) }
-  if not @is_ending() { @agenda.add(@until_next_heartbeat(), :heartbeat) }
-}
-
-// A real booth would send heartbeats for ever. These stop once they have nothing left to tell,
-// which is what ends the simulation.
-fn Cluster.is_ending(self) -> Bool {
-  all_have_logged = @desks.all(each => each.journal.outcomes.size == @show.sheet.size)
-  all_have_logged or (@is_last_word() and @outage_now() is none)
-}
-
-// Whether a heartbeat that's sent now tells of every cue, and only a pulled cable can keep it from
-// a desk.
-fn Cluster.is_last_word(self) -> Bool {
-  @is_calm()
-    and @booth.saved.latest == @show.sheet.size
-    and @booth.is_up()
-    and @desks.all(each => each.is_up())
-}
-
-// If a cable has cut off the last word, the next heartbeat that's any use is the first one after
-// the outage, which may be a year away.
-fn Cluster.until_next_heartbeat(self) -> Duration {
-  if @outage_now() is some(outage) and @is_last_word() {
-    beats = (outage.to - @agenda.now).micros().ceil_div(@show.heartbeat.micros())
-    return @show.heartbeat * beats
-  }
-
-  @show.heartbeat
-}
-
-fn Cluster.repair(edit self, index: Size, request: Request) {
-  update = @booth.repair(request, @agenda.now) else return
-  if not update.cues.is_empty() { @note(:booth, :resent(update.cues.map(cue => cue.number))) }
-  @send_update(index, update)
 }
 
 fn Cluster.is_calm(self) -> Bool { @agenda.now >= @last_deadline }
