@@ -7,8 +7,7 @@ import ./audit { Audit }
 import ./cluster
 import ./faults { Dice, Faults, Percent }
 import ./node { Config }
-import ./recording { Keep }
-import ./report
+import ./report { Layout }
 import ./sheet { Line, Span }
 import ./show { Show }
 import ./unplug { Unplug }
@@ -173,19 +172,11 @@ fn main() -> u8 {
     return io.report(2, "cues: --unplug: {system.unquoted_line(problem.message)}")
   }
 
-  keep: Keep = if options.timeline { :timeline } else { :nothing }
-  performance = cluster.perform(show, Dice(trouble, rng), keep)
+  layout = Layout { has_timeline: options.timeline, has_logs: not options.summary }
+  performance = cluster.perform(show, Dice(trouble, rng), layout.events_needed())
   violations = performance.recording.audit.violations()
-
-  var sections = List<Text>()
-  if options.timeline {
-    sections.push(report.timeline(show, performance.recording.kept))
-  }
-
-  if not options.summary { sections.push(report.logs(show, performance.desks)) }
-  sections.push(report.totals(show, performance.desks))
-  sections.push(report.verdict(show, violations))
-  io.write_stdout(sections.join("\n")) catch e { return io.report(3, "cues: output was lost: {e}") }
+  output = report.whole(show, performance, violations, layout)
+  io.write_stdout(output) catch e { return io.report(3, "cues: output was lost: {e}") }
 
   if violations.is_empty() { 0 } else { 1 }
 }

@@ -1,12 +1,35 @@
 // Describes a performance to the user.
 import unicode
 import ./audit { Violation }
+import ./cluster { Performance }
 import ./desk { Desk }
 import ./event { Event, Happening }
 import ./journal { Outcome }
 import ./protocol { CueNumber, is_for }
+import ./recording { Keep }
 import ./sheet { curtain_up }
 import ./show { Show, booth_name }
+
+// Which of its optional sections a report has.
+pub data Layout { has_timeline: Bool, has_logs: Bool }
+
+pub fn Layout.events_needed(self) -> Keep {
+  if @has_timeline { :timeline } else { :nothing }
+}
+
+pub fn whole(
+  show: Show,
+  performance: Performance,
+  violations: [Violation],
+  layout: Layout,
+) -> Text {
+  var sections = List<Text>()
+  if layout.has_timeline { sections.push(timeline(show, performance.recording.kept)) }
+  if layout.has_logs { sections.push(logs(show, performance.desks)) }
+  sections.push(totals(show, performance.desks))
+  sections.push(verdict(show, violations))
+  sections.join("\n")
+}
 
 table label(outcome: Outcome) -> Str {
   :fired           => "fired"
@@ -17,7 +40,7 @@ table label(outcome: Outcome) -> Str {
 }
 
 // The desks' saved logs, side by side.
-pub fn logs(show: Show, desks: [Desk]) -> Text {
+fn logs(show: Show, desks: [Desk]) -> Text {
   heading: List<Text> = ["cue", "instruction"]
   var rows: List<List<Text>> = [heading + show.desk_names()]
   for index, line in show.sheet {
@@ -32,7 +55,7 @@ pub fn logs(show: Show, desks: [Desk]) -> Text {
   unicode.format_table(rows, [:right])
 }
 
-pub fn totals(show: Show, desks: [Desk]) -> Text {
+fn totals(show: Show, desks: [Desk]) -> Text {
   outcome_counts(show, desks) + skips_by_department(show, desks)
 }
 
@@ -75,7 +98,7 @@ fn skips_by_department(show: Show, desks: [Desk]) -> Text {
   lines
 }
 
-pub fn verdict(show: Show, violations: [Violation]) -> Text {
+fn verdict(show: Show, violations: [Violation]) -> Text {
   if violations.is_empty() {
     return "Audit passed: every cue is logged, and none fired twice, late or out of order.\n"
   }

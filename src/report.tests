@@ -1,5 +1,4 @@
 import random
-import ./cluster
 import ./faults { Dice, Faults, Percent }
 import ./helpers { at, configs, cue, line, update }
 import ./protocol { Department }
