@@ -1,4 +1,5 @@
-// The value of --unplug, which names a node and a stretch of time, as in "sound-1:1.5s-3.5s".
+// The option --unplug, whose value names a node and a stretch of time, as in "sound-1:1.5s-3.5s".
+import system { Setting }
 import ./faults { Outage }
 import ./sheet { Span, curtain_up }
 import ./show { Show }
@@ -19,6 +20,13 @@ pub Unplug is FromText {
     (from, some(to)) = stretch.cut('-') else return none
     Unplug { node, from: sheet.parse_span(from), to: sheet.parse_span(to) } catch _ { none }
   }
+}
+
+// cli keeps only the last use of an option. A List would keep them all, but then --help would say
+// that this one can be repeated. So this looks at the command line's own words.
+pub fn is_repeated(words: [Setting]) -> Bool {
+  operands_from = words.find_where(word => word == "--") else words.size
+  words[..operands_from].count(word => word == "--unplug" or word.starts_with("--unplug=")) > 1
 }
 
 pub table Problem | message: Str {
