@@ -100,7 +100,8 @@ pub fn perform(show: Show, take dice: Dice, keep: Keep = :everything) -> Perform
   Performance { recording: cluster.recording, desks: cluster.desks }
 }
 
-// The clocks and the crashes are drawn first, so that they don't depend on the standby.
+// The starting clocks and the crashes' times are drawn first, so that they don't depend on the
+// standby or the cable. How long a crash lasts is only drawn when it happens.
 fn Cluster.open(show: Show, take dice: Dice, keep: Keep = :everything) -> Cluster {
   claim result.show == show
     and result.dice.faults == (old dice).faults
