@@ -84,7 +84,8 @@ test "a desk that has missed 99 cues catches up in time for the next" with scena
     """
   expect_output(
     "{chase}27.3s 500ms lighting Blackout\n",
-    "--lighting 1 --sound 0 --repeat 0 --loss 0 --delay 0s --crash 1 --downtime 1m --seed 1042 --summary",
+    "--lighting 1 --sound 0 --repeat 0 --loss 0 --delay 0s --crash 1 "
+      + "--downtime 1m --seed 1042 --summary",
     expected,
   )
 }
